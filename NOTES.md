@@ -1,0 +1,15 @@
+# Notes
+
+## Open questions for the owner
+- **The old C module wasn't supplied.** legacy/ stands in for it, written from SPEC.md's description. Does the real one choose among identical plates as this one does, by taking the one with the fewest plates on it? If not, the old count will differ.
+- **What is overhang measured against?** Here it's every plate lower in the stack, and not only the one directly beneath, so a stack can't widen step by step. It's the whole difference in length or in width, and not half of it at each edge. Both are the stricter reading.
+- **Is height a thickness or a number of plates?** Here it's the total thickness, with one limit for the whole yard.
+- **May a stack start out beyond a limit?** Here it may, since the file says what's in the yard and not what should be. The limits apply to each plate that the crane sets down.
+
+## Rules that must always hold
+1. The crane only ever lifts the top plate of a stack.
+2. No lift makes a stack too high, or leaves a plate overhanging too far.
+3. The cutter gets the plates that I asked for, in the order that I asked for them.
+4. Every other plate is still in the yard, where the final stacks say that it is.
+5. The new plan never takes more lifts than the old module's.
+6. No plan can take fewer lifts than the lower limit.
