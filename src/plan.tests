@@ -1,0 +1,58 @@
+const small = Plate { kind: 0, length: 100, width: 50, thickness: 10 }
+const long = Plate { kind: 1, length: 120, width: 50, thickness: 10 }
+const longer = Plate { kind: 2, length: 121, width: 50, thickness: 10 }
+const wide = Plate { kind: 3, length: 100, width: 70, thickness: 10 }
+const wider = Plate { kind: 4, length: 100, width: 71, thickness: 10 }
+const thick = Plate { kind: 5, length: 100, width: 50, thickness: 11 }
+
+fn job_of(take stacks: List<List<Plate>>, take cuts: List<Plate>) -> Job {
+  Job { limits: Limits { height: 30, overhang: 20 }, stacks, cuts }
+}
+
+fn shift(plate: Plate, from: Size, to: Size) -> Lift { Lift { plate, from, to: :stack(to) } }
+fn cut(plate: Plate, from: Size) -> Lift { Lift { plate, from, to: :cutter } }
+
+fn may_set_down(plate: Plate, take stack: List<Plate>) -> Bool {
+  Plan.checked(job_of([[plate], stack], []), [shift(plate, 0, 1)]) is not none
+}
+
+test "a legal plan leaves the other plates in the yard" {
+  job = job_of([[small, long], [wide]], [small])
+  expect Plan.checked(job, [shift(long, 0, 1), cut(small, 0)])?.final_stacks == [[], [wide, long]]
+}
+
+test "only a top plate can be lifted" {
+  expect Plan.checked(job_of([[small, long]], [small]), [cut(small, 0)]) is none
+  expect Plan.checked(job_of([[]], [small]), [cut(small, 0)]) is none
+}
+
+test "a lift goes between two stacks that exist" {
+  job = job_of([[small], []], [])
+  expect Plan.checked(job, [each(shift(small, 0, 0), shift(small, 0, 2), shift(small, 2, 1))])
+    is none
+}
+
+test "a stack may reach the height limit, but not pass it" {
+  expect may_set_down(small, [small, small])
+  expect not may_set_down(thick, [small, small])
+}
+
+test "a plate may overhang up to the limit, in length and in width" {
+  expect may_set_down(each(long, wide), [small])
+  expect not may_set_down(each(longer, wider), [small])
+  expect may_set_down(each(longer, wider), [])
+}
+
+test "overhang is measured against every plate beneath" {
+  expect may_set_down(longer, [long])
+  expect not may_set_down(longer, [small, long])
+}
+
+test "the cutter gets the whole list, in order, and no more" {
+  stacks: List<List<Plate>> = [[small], [long]]
+  both = [cut(small, 0), cut(long, 1)]
+  expect Plan.checked(job_of(stacks, [small, long]), both) is not none
+  expect Plan.checked(job_of(stacks, [long, small]), both) is none
+  expect Plan.checked(job_of(stacks, [small]), both) is none
+  expect Plan.checked(job_of(stacks, [small, long]), both[..1]) is none
+}

@@ -1,0 +1,25 @@
+// The yard, the cutting list and the crane's limits.
+
+// A length in thousandths of a millimeter, up to a kilometer.
+pub type Microns = Int where 0 <= it <= 1_000_000_000
+
+// Plates of the same kind are equal, which is what lets them stand in for each other.
+pub data Plate { kind: Size, length: Microns, width: Microns, thickness: Microns }
+
+pub data Limits {
+  height: Microns,    // the most that the thicknesses in a stack may add up to
+  overhang: Microns,  // how much longer or wider a plate may be than any plate beneath it
+}
+
+// The stacks stand in a row, and each lists its plates from the ground up.
+pub data Job { limits: Limits, stacks: List<List<Plate>>, cuts: List<Plate> }
+
+pub type Destination = stack(Size) | cutter
+pub data Lift { plate: Plate, from: Size, to: Destination }
+
+// Returns whether the crane may set `plate` down on `stack`.
+pub fn Limits.allow(self, plate: Plate, stack: [Plate]) -> Bool {
+  stack.sum(below => below.thickness) + plate.thickness <= @height
+    and stack.all(below => plate.length - below.length <= @overhang)
+    and stack.all(below => plate.width - below.width <= @overhang)
+}
