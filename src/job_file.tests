@@ -1,0 +1,70 @@
+const sample = """
+  # Monday
+  height: 300
+  overhang: 0.5
+
+  plate A: 6000 x 2000 x 12.7  # half an inch
+  plate B: 3000x1500x8
+  stack north: A B A
+  stack spare:
+  cut: B
+  cut: A A
+  """
+
+fn mistake_in(text: Str) -> Text {
+  _ = parse(text) catch mistake { return mistake.text() }
+  "none"
+}
+
+test "every kind of line is read" {
+  a = Plate { kind: 0, length: 6_000_000, width: 2_000_000, thickness: 12_700 }
+  b = Plate { kind: 1, length: 3_000_000, width: 1_500_000, thickness: 8000 }
+  limits = Limits { height: 300_000, overhang: 500 }
+  expect parse(sample.replace("\n", each("\n", "\r\n"))) == NamedJob {
+    job: Job { limits, stacks: [[a, b, a], []], cuts: [b, a, a] },
+    plate_names: ["A", "B"],
+    stack_names: ["north", "spare"],
+  }
+}
+
+test "plates of one size with different names are different plates" {
+  job = parse("{sample}\nplate B2: 3000x1500x8\nstack south: B B2").job
+  expect job.stacks[2][0] != job.stacks[2][1]
+}
+
+test "a line that can't be understood is refused with its number" {
+  line = each("height 3", "crane: 3", "plate: 1x1x1", "stack far north: A", ":")
+  expect parse("\n{line}") fails Mistake { line: 2, problem: :unknown_line }
+}
+
+test "a distance is never rounded or cut down to fit" {
+  distance = each("", "tall", "-1", "0.0001", "1000000.001", "99999999999999999999")
+  expect mistake_in("height: {distance}")
+    == "line 1: '{distance}' isn't 0 to 1000000 millimeters, with at most 3 decimals"
+}
+
+test "a plate has three sides, none of them zero" {
+  size = each("1 x 1", "1x1x1x1", "0x1x1", "1x0x1", "1x1x0")
+  expect mistake_in("plate A: {size}")
+    == "line 1: expected LENGTH x WIDTH x THICKNESS, each above 0"
+}
+
+test "nothing is defined twice" {
+  expect mistake_in("{sample}\nheight: 1") == "line 11: height is given twice"
+  expect mistake_in("{sample}\nplate A: 1x1x1") == "line 11: plate A is given twice"
+  expect mistake_in("{sample}\nstack spare: A") == "line 11: stack spare is given twice"
+}
+
+expect mistake_in("") == "there's no 'height:' line"
+expect mistake_in("height: 1") == "there's no 'overhang:' line"
+expect mistake_in("cut: C") == "line 1: no earlier line describes plate C"
+expect mistake_in("stack cutter:") == "line 1: 'cutter' can't be used as a name"
+expect parse("plate \x1b[2J: 1x1x1") fails Mistake { line: 1, problem: :bad_name(_) }
+expect mistake_in("{sample}\ncut: A") == "the cutting list needs more of A than the 2 in the yard"
+
+test "a damaged file is read or refused, without a panic" (position: u16, new_byte: u8?) {
+  var bytes = copy sample.bytes
+  at = Int(position) % bytes.size
+  if new_byte is some(byte) { bytes[at] = byte } else { bytes.truncate(at) }
+  _ = mistake_in(bytes.utf8_lossy())
+}
