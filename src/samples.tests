@@ -1,0 +1,47 @@
+// Jobs for the tests of several modules.
+import random
+import ./job_file
+import ./yard { Job, Lift, Limits, Plate }
+
+// Makes a job from letters, such as "AB|C|" for three stacks, each from the ground up. Every plate
+// is 1 mm thick, and those in lower case are too small to go under those in capitals.
+pub fn lettered_job(stacks: Str, cuts: Str, height: Int = 9) -> Job {
+  var text = "height: {height}\noverhang: 0\n"
+  for letter in "ABCDEFGH".chars {
+    text.add("plate {letter}: 2x2x1\nplate {letter.lower_ascii()}: 1x1x1\n")
+  }
+
+  for at, stack in stacks.split('|').list() { text.add("stack {at}: {spaced(stack)}\n") }
+  job_file.parse("{text}cut: {spaced(cuts)}").job
+}
+
+fn spaced(letters: Str) -> Text { letters.char_list().map(letter => "{letter}").join(" ") }
+
+// Writes a lettered job's lifts as in "B:0>1 A:0>cut".
+pub fn in_letters(lifts: [Lift]) -> Text {
+  letters = "AaBbCcDdEeFfGgHh".char_list()
+  lifts
+    .map(lift => {
+      to = if lift.to is :stack(at) { "{at}" } else { "cut" }
+      "{letters[lift.plate.kind]}:{lift.from}>{to}"
+    })
+    .join(" ")
+}
+
+// Makes a job that's small enough to solve by trying everything. Its limits are often tight, its
+// stacks may start beyond them, and it may have no plan.
+pub fn tiny_job(seed: u32) -> Job {
+  var rng = random.new(seed)
+  kinds = List.filled_by(rng.between(2, 6), kind => Plate {
+    kind,
+    length: rng.between(1, 3),
+    width: rng.between(1, 3),
+    thickness: rng.between(1, 2),
+  })
+
+  var stacks = List.filled(rng.between(1, 4), List<Plate>())
+  plates = List.filled_by(rng.between(0, 7), _ => kinds[rng.below(kinds.size)])
+  for plate in plates { stacks[rng.below(stacks.size)].push(plate) }
+  limits = Limits { height: rng.between(2, 10), overhang: rng.between(0, 3) }
+  Job { limits, stacks, cuts: rng.sample(plates, rng.between(plates.size / 2, plates.size)) }
+}
