@@ -23,3 +23,14 @@ pub fn Limits.allow(self, plate: Plate, stack: [Plate]) -> Bool {
     and stack.all(below => plate.length - below.length <= @overhang)
     and stack.all(below => plate.width - below.width <= @overhang)
 }
+
+// Returns the size of a table that has a row for each kind of plate in the job.
+pub fn Job.kind_count(self) -> Int {
+  var count = 0
+  for stack in @stacks {
+    for plate in stack { count = max(count, plate.kind + 1) }
+  }
+
+  for plate in @cuts { count = max(count, plate.kind + 1) }
+  count
+}
