@@ -1,0 +1,49 @@
+import random
+import ./plan { Plan }
+import ./reservations
+import ./samples { in_letters, lettered_job, tiny_job }
+
+fn started(job: Job) -> Dig {
+  var rng = random.new(1)
+  Dig.new(job, reservations.choose(job, 10_000, edit rng) else panic("the job has enough plates"))
+}
+
+fn finished(job: Job) -> Dig {
+  var dig = started(job)
+  dig.finish()
+  dig
+}
+
+fn lifts_for(stacks: Str, cuts: Str, height: Int = 9) -> Text {
+  in_letters(finished(lettered_job(stacks, cuts, height)).lifts)
+}
+
+test "an obstruction doesn't bury the next plate" {
+  expect lifts_for("AC|B|", "AB") == "C:0>2 A:0>cut B:1>cut"
+}
+
+test "an obstruction goes on the plate that's due soonest after it" {
+  expect lifts_for("AB||D|C", "ABCD").starts_with("B:0>3")
+}
+
+test "if it has to bury something, it buries what's due last" {
+  expect lifts_for("AD|B|C", "ABC").starts_with("D:0>2")
+}
+
+test "a small plate leaves the large stack free for a large one" {
+  expect lifts_for("ABc|C|d", "A") == "c:0>2 B:0>1 A:0>cut"
+}
+
+test "another stack is cleared if no stack can take the obstruction" {
+  expect lifts_for("AB|cc|Cd", "A") == "d:2>1 B:0>2 A:0>cut"
+}
+
+test "it stops if it's stuck" {
+  expect finished(lettered_job("AB|C", "A", height: 1)).cuts_left() == 1
+}
+
+test "whatever it does is legal, even if it stops early" (seed: u32) {
+  job = tiny_job(seed)
+  dig = finished(job)
+  expect Plan.checked(Job { ..job, cuts: job.cuts[..dig.cuts_made] }, dig.lifts) is not none
+}
