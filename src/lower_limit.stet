@@ -1,0 +1,131 @@
+// Works out a number of lifts that no plan can beat.
+//
+// Every cut takes one lift, so the question is how many more are needed. With identical plates that
+// depends on which stack serves which cut, so this uses a Lagrangian relaxation. Each cut offers a
+// price for its plate. Each stack then finds its cheapest way to dig, by itself, paying for every
+// plate that it sets aside and earning the price of every cut that it serves.
+//
+// A real plan is one such way for each stack, in which every price is earned exactly once. So
+// whatever the prices are, its extra lifts cost at least the prices plus the stacks' cheapest ways.
+// Adjusting the prices only makes that limit tighter.
+import ./yard { Job, Plate }
+
+// What it costs to set a plate aside. Prices are in the same units, so they can be part of a lift.
+const lift_cost = 1 << 16
+
+const min_rounds = 50
+const max_rounds = 1000
+
+// The prices change by less in each round. These are in lifts.
+const first_change = 1.0
+const last_change = 0.005
+
+// What a stack does with its top plate. A number is a position among the stack's openings.
+type Action = stop | cut(Int) | set_aside(cut_later: Int?)
+
+data Way { cost: Int, action: Action }
+
+// A cut that asks for a kind of plate that a stack holds.
+data Opening { cut: Size, kind: Size }
+
+// Returns the cheapest way for each number of plates left, and each first opening that's still
+// ahead.
+fn cheapest_ways(stack: [Plate], openings: [Opening], prices: [Int]) -> List<List<Way>> {
+  stop = Way { cost: 0, action: :stop }
+  var ways = List.filled(stack.size + 1, List.filled(openings.size + 1, stop))
+  for level, plate in stack {
+    var best_cut = stop, best_price = 0, cut_later: Int? = none
+    for at, opening in reverse openings {
+      if opening.kind == plate.kind {
+        price = prices[opening.cut]
+        cost = ways[level][at + 1].cost - price
+        if cost < best_cut.cost { best_cut = Way { cost, action: :cut(at) } }
+        if price > best_price { (best_price, cut_later) = (price, at) }
+      }
+
+      cost = ways[level][at].cost + lift_cost - best_price
+      ways[level + 1][at] = if cost < best_cut.cost {
+        Way { cost, action: :set_aside(cut_later) }
+      } else {
+        best_cut
+      }
+    }
+  }
+
+  ways
+}
+
+// Returns the cost of the stack's cheapest way, and adds one to `offers` for each cut that it
+// serves.
+fn dig_alone(stack: [Plate], openings: [Opening], prices: [Int], edit offers: [Int]) -> Int {
+  ways = cheapest_ways(stack, openings, prices)
+  var ahead = 0
+  for left in reverse 1..=stack.size {
+    match ways[left][ahead].action {
+      :stop => break
+      :cut(at) => {
+        offers[openings[at].cut] += 1
+        ahead = at + 1
+      }
+      :set_aside(cut_later) => if cut_later is some(at) { offers[openings[at].cut] += 1 }
+    }
+  }
+
+  ways[stack.size][0].cost
+}
+
+// The part of the cutting list that's priced. A limit for the start of the list holds for all of
+// it.
+data Horizon { cuts: Size, openings: List<List<Opening>>, steps_per_round: Int }
+
+// Takes in cuts until the list ends, or a round takes `max_steps`.
+fn Horizon.new(job: Job, max_steps: Int) -> Horizon {
+  var holders = List.filled(job.kind_count(), List<Size>())
+  for at, stack in job.stacks {
+    for plate in stack {
+      if holders[plate.kind].last() != at { holders[plate.kind].push(at) }
+    }
+  }
+
+  var openings = job.stacks.map(_ => List<Opening>()), cuts = 0, steps = 0
+  while cuts < job.cuts.size and steps < max_steps {
+    kind = job.cuts[cuts].kind
+    for at in holders[kind] {
+      openings[at].push(Opening { cut: cuts, kind })
+      steps += job.stacks[at].size
+    }
+
+    cuts += 1
+  }
+
+  Horizon { cuts, openings, steps_per_round: steps + 20 * job.stacks.sum(stack => stack.size) + 1 }
+}
+
+// Returns the extra lifts that these prices show to be needed, and how many plates each cut was
+// offered.
+fn price_round(job: Job, horizon: Horizon, prices: [Int]) -> (Int, List<Int>) {
+  var cost = prices.sum(), offers = List.filled(horizon.cuts, 0)
+  for at, stack in job.stacks {
+    cost += dig_alone(stack, horizon.openings[at], prices, edit offers)
+  }
+
+  (cost.ceil_div(lift_cost), offers)
+}
+
+// More steps can give a tighter limit.
+pub fn lifts_needed(job: Job, steps: Int) -> Int {
+  horizon = Horizon.new(job, steps / min_rounds)
+  rounds = (steps / horizon.steps_per_round).clamp(min_rounds, max_rounds)
+  var prices = List.filled(horizon.cuts, 0), extra_lifts = 0
+  for round in 0..rounds {
+    (needed, offers) = price_round(job, horizon, prices)
+    extra_lifts = max(extra_lifts, needed)
+    if offers.all(count => count == 1) { break }  // No prices can do better than these.
+
+    lifts = first_change * (last_change / first_change).pow(F64(round) / F64(rounds))
+    change = (lifts * F64(lift_cost)).to_int() else panic("a change is a small number")
+    for cut, count in offers { prices[cut] += change * (1 - count) }
+  }
+
+  job.cuts.size + extra_lifts
+}
