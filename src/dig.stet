@@ -1,5 +1,5 @@
 // A job that's partly done, and a rule of thumb that finishes it quickly.
-import ./reservations { Due, never_due }
+import ./reservations { Due, Place, never_due }
 import ./yard { Destination, Job, Lift, Limits, Plate }
 
 // Sums up a stack, so that trying a plate on it doesn't need a look at each plate beneath.
@@ -33,7 +33,7 @@ data Layer { plate: Plate, due: Due, beneath: Surface }
 pub data Move { from: Size, to: Destination }
 
 pub type Dig {
-  job: read Job,
+  job: Frozen<Job>,
   stacks: List<List<Layer>>,
   surfaces: List<Surface>,
   pub readonly lifts: List<Lift> = [],
@@ -42,7 +42,7 @@ pub type Dig {
 
 pub fn Dig.new(job: Job, dues: [List<Due>]) -> Dig {
   var dig = Dig {
-    job,
+    job: Frozen.of(job),
     stacks: job.stacks.map(_ => List<Layer>()),
     surfaces: job.stacks.map(_ => Surface.ground(job.limits)),
   }
@@ -68,12 +68,15 @@ fn Dig.pick_up(edit self, at: Size) -> Layer {
   layer
 }
 
-pub fn Dig.make(edit self, move: Move) {
+fn Dig.make(edit self, move: Move) {
   layer = @pick_up(move.from)
   @lifts.push(Lift { plate: layer.plate, from: move.from, to: move.to })
   match move.to {
     :stack(to) => @set_down(to, layer.plate, layer.due)
-    :cutter => @cuts_made += 1
+    :cutter => {
+      @cuts_made += 1
+      if @cuts_left() > 0 { @reconsider() }
+    }
   }
 }
 
@@ -81,6 +84,53 @@ pub fn Dig.make(edit self, move: Move) {
 fn Dig.source(self) -> Size {
   @surfaces.find_where(surface => surface.soonest == @cuts_made)
     else panic("every cut has a plate reserved")
+}
+
+// Returns where the plate for the next cut lies.
+fn Dig.reserved(self) -> Place {
+  stack = @source()
+  level = @stacks[stack].find_last_where(layer => layer.due == @cuts_made)
+    else panic("the source holds the reserved plate")
+  Place { stack, level }
+}
+
+fn Dig.depth(self, place: Place) -> Int { @stacks[place.stack].size - 1 - place.level }
+
+fn Dig.set_due(edit self, place: Place, due: Due) {
+  var layers = @stacks[place.stack].split_off(place.level)
+  layers[0].due = due
+  @surfaces[place.stack] = layers[0].beneath
+  for layer in layers { @set_down(place.stack, layer.plate, layer.due) }
+}
+
+// Swaps what two identical plates are reserved for.
+fn Dig.trade(edit self, first: Place, second: Place) {
+  first_due = @stacks[first.stack][first.level].due
+  @set_due(first, @stacks[second.stack][second.level].due)
+  @set_due(second, first_due)
+}
+
+fn Dig.obstructions(self, at: Size) -> Int {
+  @stacks[at].count(layer => layer.due > layer.beneath.soonest)
+}
+
+// Earlier lifts may have buried the next cut's plate, or uncovered one like it. This switches to
+// the least buried one, unless that makes more work later.
+fn Dig.reconsider(edit self) {
+  reserved = @reserved()
+  kind = @job.cuts[@cuts_made].kind
+  var best = reserved
+  for at, stack in @stacks {
+    shallower = stack.last_items(@depth(best))
+    if shallower.find_last_where(layer => layer.plate.kind == kind) is some(found) {
+      best = Place { stack: at, level: stack.size - shallower.size + found }
+    }
+  }
+
+  if best == reserved { return }
+  before = @obstructions(reserved.stack) + @obstructions(best.stack)
+  @trade(reserved, best)
+  if @obstructions(reserved.stack) + @obstructions(best.stack) > before { @trade(reserved, best) }
 }
 
 fn Dig.top(self, at: Size) -> Layer { @stacks[at][@stacks[at].size - 1] }
@@ -135,4 +185,81 @@ fn Dig.obvious_move(self) -> Move? {
 // Follows the rule of thumb until the cutting list is done, or the rule is stuck.
 pub fn Dig.finish(edit self) {
   while @cuts_left() > 0 { @make(@obvious_move() else return) }
+}
+
+// One step that the search can try. Each makes one lift.
+pub type Choice = move(Move) | stand_in(Place)
+
+// Returns the stacks that can take the top plate of `from`, best first.
+fn Dig.places(self, from: Size) -> List<Size> {
+  top = @top(from)
+  var places = List<Size>()
+  for at, surface in @surfaces {
+    if at != from and surface.takes(top.plate) { places.push(at) }
+  }
+
+  places.sorted_by(at => placing_rank(top.due, @surfaces[at]))
+}
+
+// Returns each stack's highest plate that could replace the reserved one, shallowest first.
+fn Dig.stand_ins(self) -> List<Place> {
+  kind = @job.cuts[@cuts_made].kind
+  var places = List<Place>()
+  for at, stack in @stacks {
+    level = stack.find_last_where(layer => layer.plate.kind == kind) else continue
+    if stack[level].due != @cuts_made { places.push(Place { stack: at, level }) }
+  }
+
+  places.sorted_by(place => @depth(place))
+}
+
+// Returns the steps that are worth trying. A `breadth` of twice the number of stacks gives every
+// legal lift.
+pub fn Dig.choices(self, breadth: Size) -> List<Choice> {
+  var choices = List<Choice>()
+  if @obvious_move() is some(move) { choices.push(:move(move)) }
+  for place in @stand_ins().first_items(breadth) { choices.push(:stand_in(place)) }
+
+  // The sooner a stack is needed, the more places are tried for its top plate.
+  origins = List
+    .filled_by(@stacks.size, at => at)
+    .filter(at => not @stacks[at].is_empty())
+    .sorted_by(at => @surfaces[at].soonest)
+  for rank, from in origins.first_items(breadth) {
+    for to in @places(from).first_items(breadth - rank) {
+      choices.push_unique(:move(Move { from, to: :stack(to) }))
+    }
+  }
+
+  choices
+}
+
+// Returns the dig after this step, or none if a stand-in can't be dug for.
+pub fn Dig.after(self, choice: Choice) -> Dig? {
+  var next = copy self
+  match choice {
+    :move(move) => next.make(move)
+    :stand_in(place) => {
+      next.trade(@reserved(), place)
+      next.make(try next.obvious_move())
+    }
+  }
+
+  next
+}
+
+// Returns a hash of where the plates lie. A collision would only make the search skip a layout.
+pub fn Dig.fingerprint(self) -> u64 {
+  var hash: u64 = 0
+  for stack in @stacks {
+    for layer in stack { hash = mixed(hash, u64(layer.plate.kind) + 2) }
+    hash = mixed(hash, 1)
+  }
+
+  hash
+}
+
+fn mixed(hash: u64, value: u64) -> u64 {
+  product = (hash ^ value) *% 0x9e3779b97f4a7c15
+  product ^ (product >> 32)
 }

@@ -47,3 +47,9 @@ test "whatever it does is legal, even if it stops early" (seed: u32) {
   dig = finished(job)
   expect Plan.checked(Job { ..job, cuts: job.cuts[..dig.cuts_made] }, dig.lifts) is not none
 }
+
+test "it switches to an identical plate if the reserved one is buried" {
+  var dig = Dig.new(lettered_job("A|BD|B", "AB"), [[0], [1, never_due], [never_due]])
+  dig.finish()
+  expect in_letters(dig.lifts) == "A:0>cut B:2>cut"
+}

@@ -1,0 +1,97 @@
+// Looks for a short plan, by beam search.
+//
+// A pass goes forward one lift at a time. It judges each choice by letting the rule of thumb finish
+// the whole cutting list from there, and keeps the best few. Each pass keeps twice as many as the
+// last. Work is counted in steps and not in time, so a job gets the same plan on any machine.
+import random
+import ./dig { Choice, Dig }
+import ./reservations
+import ./yard { Job, Lift }
+
+// How a dig ends under the rule of thumb. Lower is better, so getting stuck later beats sooner.
+data Outcome { cuts_left: Int, lifts: Int }
+Outcome is Ordered
+
+data Candidate { outcome: Outcome, parent: Size, choice: Choice }
+
+type Search {
+  job: read Job,
+  plate_count: Int,
+  lower_limit: Int,
+  steps_left: Int,
+  best: List<Lift>? = none,
+}
+
+fn Search.is_over(self) -> Bool {
+  @steps_left <= 0 or (@best is some(lifts) and lifts.size <= @lower_limit)
+}
+
+fn Search.could_improve(self, dig: Dig) -> Bool {
+  best = @best else return true
+  dig.lifts.size + dig.cuts_left() < best.size
+}
+
+// Finishes the dig by the rule of thumb, and keeps the plan if it's the best so far.
+fn Search.judge(edit self, take dig: Dig) -> Outcome {
+  earlier_lifts = dig.lifts.size
+  dig.finish()
+  @steps_left -= (dig.lifts.size - earlier_lifts) * (2 * @job.stacks.size + 20)
+  if dig.cuts_left() == 0 and @could_improve(dig) { @best = dig.lifts }
+  Outcome { cuts_left: dig.cuts_left(), lifts: dig.lifts.size }
+}
+
+// Judges the layouts that are one lift on from the beam, and haven't been seen yet.
+fn Search.candidates(
+  edit self,
+  beam: [Dig],
+  breadth: Size,
+  edit seen: Set<u64>,
+) -> List<Candidate> {
+  var candidates = List<Candidate>()
+  for parent, dig in beam {
+    if not @could_improve(dig) { continue }
+    for choice in dig.choices(breadth) {
+      if @is_over() { return [] }
+      @steps_left -= 2 * @plate_count + dig.lifts.size + 20 * @job.stacks.size + 100
+      next = dig.after(choice) else continue
+      if not seen.add(next.fingerprint()) or not @could_improve(next) { continue }
+
+      is_done = next.cuts_left() == 0
+      outcome = @judge(next)
+      if not is_done { candidates.push(Candidate { outcome, parent, choice }) }
+    }
+  }
+
+  candidates
+}
+
+// Returns whether the pass tried everything, so that a wider one can't do better.
+fn Search.pass(edit self, start: Dig, width: Size) -> Bool {
+  breadth = 2 + width.isqrt()
+  var is_complete = breadth >= 2 * @job.stacks.size
+  var beam: List<Dig> = [start], seen = Set.of([start.fingerprint()])
+  while not beam.is_empty() {
+    candidates = @candidates(beam, breadth, edit seen).sorted_by(candidate => candidate.outcome)
+    if candidates.size > width { is_complete = false }
+    beam = candidates.first_items(width).map(kept => {
+      beam[kept.parent].after(kept.choice) else panic("this choice has worked before")
+    })
+  }
+
+  is_complete
+}
+
+// Returns the shortest plan that it finds in about `steps`, and stops early at `lower_limit` lifts.
+pub fn shortest(job: Job, lower_limit: Int, steps: Int) -> List<Lift>? {
+  plate_count = job.stacks.sum(stack => stack.size)
+  var search = Search { job, plate_count, lower_limit, steps_left: steps }, rng = random.new(0)
+  var width = 1
+  loop {
+    // Equally good reservations can lead to very different plans, so each pass draws its own.
+    start = Dig.new(job, try reservations.choose(job, steps / 16, edit rng))
+    search.steps_left -= steps / 16
+    _ = search.judge(start)
+    if search.pass(start, width) or search.is_over() { return search.best }
+    width *= 2
+  }
+}
