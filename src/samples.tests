@@ -45,3 +45,18 @@ pub fn tiny_job(seed: u32) -> Job {
   limits = Limits { height: rng.between(2, 10), overhang: rng.between(0, 3) }
   Job { limits, stacks, cuts: rng.sample(plates, rng.between(plates.size / 2, plates.size)) }
 }
+
+// Makes a yard of 12 stacks of 15 plates, in 60 kinds of about the same size, with 50 to be cut.
+pub fn shop_job(seed: u32) -> Job {
+  var rng = random.new(seed)
+  kinds = List.filled_by(60, kind => Plate {
+    kind,
+    length: rng.between(5500, 6050),
+    width: rng.between(1800, 2000),
+    thickness: rng.between(6, 20),
+  })
+
+  stacks = List.filled_by(12, _ => List.filled_by(15, _ => kinds[rng.below(kinds.size)]))
+  cuts = rng.sample(stacks.flat_map(stack => stack), 50)
+  Job { limits: Limits { height: 320, overhang: 500 }, stacks, cuts }
+}

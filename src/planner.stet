@@ -1,0 +1,59 @@
+// Runs the old module and the search, checks what they propose, and keeps the shorter plan.
+import ./lower_limit
+import ./old_module { OldModule, OldPlan }
+import ./plan { Plan, is_legal }
+import ./search
+import ./yard { Job, Lift }
+
+pub type Comparison {
+  pub readonly plan: Plan,
+  pub readonly old_plan: OldPlan,
+  pub readonly lower_limit: Int,
+}
+  // The new plan never takes more lifts than the old one, which does the same job by the same
+  // rules.
+  claim if @old_plan is :finished(lifts) {
+    @plan.lifts.size <= lifts.size and is_legal(@plan.job, lifts)
+  }
+
+  claim @lower_limit <= @plan.lifts.size
+
+pub data NoPlan {}
+
+// Each of these means that one part of the program has caught another in a mistake.
+pub table Bug           | message: Str {
+  illegal_old_plan      | "the old module's plan breaks a rule"
+  illegal_new_plan      | "the search's plan breaks a rule"
+  refused_by_old_module | "the old module's check refuses the plan"
+  limit_too_high        | "the lower limit is above a real plan"
+}
+
+fn shorter_plan(job: Job, old_plan: OldPlan, found: List<Lift>?) -> Plan {
+  claim (fails NoPlan) == (old_plan is :stuck(_) and found is none)
+
+  new = if found is some(lifts) {
+    Plan.checked(job, lifts) else fail Bug.illegal_new_plan
+  } else {
+    none
+  }
+
+  :finished(old_lifts) = old_plan else return new else fail NoPlan {}
+  previous = Plan.checked(job, old_lifts) else fail Bug.illegal_old_plan
+  if new is some(plan) and plan.lifts.size <= old_lifts.size { plan } else { previous }
+}
+
+// More `steps` give the search, and the lower limit, more time.
+pub fn compare(job: Job, steps: Int) -> Comparison {
+  claim if succeeds { result.plan.job == job }
+  claim if succeeds { OldModule.plan(job: job) returned result.old_plan }
+  claim if succeeds {
+    OldModule.accepts(job: job, lifts: result.plan.lifts) returned true
+  }
+
+  old_plan = OldModule.plan(job)
+  limit = lower_limit.lifts_needed(job, steps / 10)
+  plan = shorter_plan(job, old_plan, search.shortest(job, limit, steps))
+  if not OldModule.accepts(job, plan.lifts) { fail Bug.refused_by_old_module }
+  if limit > plan.lifts.size { fail Bug.limit_too_high }
+  Comparison { plan, old_plan, lower_limit: limit }
+}

@@ -1,0 +1,64 @@
+import ./exhaustive { fewest_lifts }
+import ./samples { in_letters, lettered_job, shop_job, tiny_job }
+
+const steps = 20_000_000
+
+fn lifts_of(old_plan: OldPlan) -> List<Lift> {
+  :finished(lifts) = old_plan else panic("the old module finishes this job")
+  lifts
+}
+
+test "the new plan doesn't bury tomorrow's plate" {
+  comparison = compare(lettered_job("AC|B|", "AB"), steps)
+  expect in_letters(comparison.plan.lifts) == "C:0>2 A:0>cut B:1>cut"
+  expect lifts_of(comparison.old_plan).size == 4 and comparison.lower_limit == 3
+}
+
+test "there can be a plan where the old module is stuck" {
+  comparison = compare(lettered_job("AB|cc|Cd", "A"), steps)
+  expect comparison.old_plan == :stuck(0) and comparison.plan.lifts.size == 3
+}
+
+test "a tiny job gets a shortest plan, or has none" (seed: u32) {
+  job = tiny_job(seed)
+  match fewest_lifts(job) {
+    some(fewest) => expect compare(job, steps).plan.lifts.size == fewest
+    none => expect compare(job, steps) fails NoPlan {}
+  }
+}
+
+test "over a week of a shop's jobs, the extra lifts are at least halved" {
+  var old_extra = 0, new_extra = 0
+  for day in 0..5 {
+    job = shop_job(u32(day))
+    comparison = compare(job, 1_000_000)
+    old_extra += lifts_of(comparison.old_plan).size - job.cuts.size
+    new_extra += comparison.plan.lifts.size - job.cuts.size
+  }
+
+  expect 2 * new_extra <= old_extra
+}
+
+test "the old plan is kept if the search finds a longer one, or none" {
+  job = lettered_job("A|", "A")
+  old_plan = OldModule.plan(job)
+  plate = job.cuts[0]
+  detour: List<Lift> = [
+    Lift { plate, from: 0, to: :stack(1) },
+    Lift { plate, from: 1, to: :cutter },
+  ]
+  expect shorter_plan(job, old_plan, detour).lifts == lifts_of(old_plan)
+  expect shorter_plan(job, old_plan, none).lifts == lifts_of(old_plan)
+}
+
+test "a mistake by either planner, or a refusal by the old check, gives no plan" {
+  job = lettered_job("AB|", "A")
+  from_beneath: List<Lift> = [Lift { plate: job.cuts[0], from: 0, to: :cutter }]
+  expect shorter_plan(job, :stuck(0), from_beneath) fails Bug.illegal_new_plan
+
+  OldModule.plan.answer_next(:finished(from_beneath))
+  expect compare(job, steps) fails Bug.illegal_old_plan
+
+  OldModule.accepts.answer_next(false)
+  expect compare(job, steps) fails Bug.refused_by_old_module
+}
