@@ -1,20 +1,23 @@
-// digout [FILE]
+// digout [--effort N] [FILE]
 //
 // Reads a yard and a cutting list, and prints the crane lifts that dig the plates out.
 import cli
 import io
 import system
 import ./job_file
-import ./old_module { OldModule }
-import ./plan { Plan }
+import ./planner
 import ./report
+
+type Effort = Int where 1 <= it <= 1_000_000
+const steps_per_effort = 100_000_000  // This takes about a tenth of a second.
 
 // Plans the crane lifts that bring steel plates to the cutter in order.
 data Options {
   file: cli.FileOrDash?,  // the yard and the cutting list, or standard input if there's no file
+  effort: Effort = 10,    // how long to search, in roughly tenths of a second
 }
 
-Options is cli.Cli { file as "FILE" }
+Options is cli.Cli { file as "FILE", effort as "--effort N" }
 
 table Trouble | exit_code: u8 {
   no_plan     | 1
@@ -38,11 +41,17 @@ fn read_job(file: cli.FileOrDash?) -> job_file.NamedJob {
 
 fn run(options: Options) {
   named = read_job(options.file)
-  :finished(lifts) = OldModule.plan(named.job)
-    else fail Failure { trouble: :no_plan, message: "no plan was found" }
-  plan = Plan.checked(named.job, lifts)
-    else fail Failure { trouble: :bug, message: "the old module's plan breaks a rule" }
-  io.write_stdout("{report.lifts(named, plan)}\n{report.final_stacks(named, plan)}") catch e {
+  comparison = planner.compare(named.job, options.effort * steps_per_effort) catch e {
+    fail match e {
+      planner.NoPlan(_) => Failure {
+        trouble: :no_plan,
+        message: "no plan was found within the limits; try a higher --effort, or add an empty stack",
+      }
+      planner.Bug(bug) => Failure { trouble: :bug, message: "internal error: {bug.message}" }
+    }
+  }
+
+  io.write_stdout(report.text(named, comparison)) catch e {
     fail Failure { trouble: :lost_output, message: "the output is incomplete: {e}" }
   }
 }

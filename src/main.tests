@@ -15,15 +15,19 @@ const monday = """
 
 const monday_plan = """
   Lifts
-  1  rib   west    -> middle
+  1  rib   west    -> east
   2  deck  west    -> cutter
-  3  rib   middle  -> west
-  4  hull  middle  -> cutter
+  3  hull  middle  -> cutter
 
   Final stacks, from the ground up
-  stack west: rib
+  stack west:
   stack middle:
-  stack east: rib
+  stack east: rib rib
+
+  Number of lifts
+  old module:  4
+  new plan:    3, the fewest possible
+  lower limit: 3
 
   """
 
@@ -39,7 +43,7 @@ test "a job comes from a file or from standard input" with scenarios {
   with_tool(() => {
     expect run_command("monday") == CommandResult { stdout: monday_plan }
     expect run_command("", input: monday) == CommandResult { stdout: monday_plan }
-    expect run_command("-", input: monday) == CommandResult { stdout: monday_plan }
+    expect run_command("- --effort 1", input: monday) == CommandResult { stdout: monday_plan }
   })
 }
 
@@ -48,6 +52,7 @@ test "bad input exits with 2" with scenarios {
     expect run_command("tuesday") == refusal(2, "\"tuesday\": no such file or folder")
     expect run_command("", input: "cut: A")
       == refusal(2, "line 1: no earlier line describes plate A")
+    expect run_command("monday --effort 0").exit_code == 2
 
     scenarios.write_file("binary", [0xff])
     expect run_command("binary") == refusal(2, "the job isn't UTF-8 text")
@@ -56,7 +61,37 @@ test "bad input exits with 2" with scenarios {
 
 test "a job with no plan exits with 1, and prints no lifts" with scenarios {
   with_tool(() => {
-    expect run_command("", input: monday.replace("height: 60", "height: 9"))
-      == refusal(1, "no plan was found")
+    expect run_command("", input: monday.replace("height: 60", "height: 9")) == refusal(
+      1,
+      "no plan was found within the limits; try a higher --effort, or add an empty stack",
+    )
+  })
+}
+
+test "the report says where the old module is stuck, and doesn't overrate the plan" with scenarios {
+  job = """
+    height: 60
+    overhang: 0
+    plate big: 2x2x1
+    plate other: 2x2x1
+    plate small: 1x1x1
+    stack a: big other
+    stack b: small
+    stack c: small
+    cut: big
+    """
+  with_tool(() => {
+    expect run_command("--effort 1", input: job).stdout
+      .ends_with("old module:  stuck at cut 1 of 1\nnew plan:    3\nlower limit: 2\n")
+  })
+}
+
+test "an empty cutting list leaves the yard as it is" with scenarios {
+  with_tool(() => {
+    result = run_command("", input: monday.replace("cut: deck hull", ""))
+    expect result.stdout.starts_with(
+      "Lifts\n\nFinal stacks, from the ground up\nstack west: deck rib\n"
+    )
+    expect result.stdout.contains("new plan:    0, the fewest possible\n")
   })
 }

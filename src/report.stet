@@ -2,8 +2,9 @@
 import unicode
 import ./job_file { NamedJob }
 import ./plan { Plan }
+import ./planner { Comparison }
 
-pub fn lifts(names: NamedJob, plan: Plan) -> Text {
+fn lifts(names: NamedJob, plan: Plan) -> Text {
   var rows = List<List<Text>>()
   for step, lift in plan.lifts {
     to = match lift.to {
@@ -19,7 +20,7 @@ pub fn lifts(names: NamedJob, plan: Plan) -> Text {
 }
 
 // These lines are in the job file's format, so that they can start the next job.
-pub fn final_stacks(names: NamedJob, plan: Plan) -> Text {
+fn final_stacks(names: NamedJob, plan: Plan) -> Text {
   var text = "Final stacks, from the ground up\n"
   for at, stack in plan.final_stacks {
     text.add("stack {names.stack_names[at]}:")
@@ -28,4 +29,25 @@ pub fn final_stacks(names: NamedJob, plan: Plan) -> Text {
   }
 
   text
+}
+
+fn counts(comparison: Comparison) -> Text {
+  new_count = comparison.plan.lifts.size
+  verdict = if new_count == comparison.lower_limit { ", the fewest possible" } else { "" }
+  old_count = match comparison.old_plan {
+    :finished(old_lifts) => "{old_lifts.size}"
+    :stuck(cuts_made) => "stuck at cut {cuts_made + 1} of {comparison.plan.job.cuts.size}"
+  }
+
+  """
+    Number of lifts
+    old module:  {old_count}
+    new plan:    {new_count}{verdict}
+    lower limit: {comparison.lower_limit}
+
+    """
+}
+
+pub fn text(names: NamedJob, comparison: Comparison) -> Text {
+  "{lifts(names, comparison.plan)}\n{final_stacks(names, comparison.plan)}\n{counts(comparison)}"
 }
