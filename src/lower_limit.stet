@@ -11,7 +11,7 @@
 import ./yard { Job, Plate }
 
 // What it costs to set a plate aside. Prices are in the same units, so they can be part of a lift.
-const lift_cost = 1 << 16
+const lift_cost = 1 << 12
 
 const min_rounds = 50
 const max_rounds = 1000
@@ -116,7 +116,9 @@ fn price_round(job: Job, horizon: Horizon, prices: [Int]) -> (Int, List<Int>) {
 pub fn lifts_needed(job: Job, steps: Int) -> Int {
   horizon = Horizon.new(job, steps / min_rounds)
   rounds = (steps / horizon.steps_per_round).clamp(min_rounds, max_rounds)
+  deepest_dig = job.tallest() * lift_cost
   var prices = List.filled(horizon.cuts, 0), extra_lifts = 0
+  var has_had_offer = List.filled(horizon.cuts, false)
   for round in 0..rounds {
     (needed, offers) = price_round(job, horizon, prices)
     extra_lifts = max(extra_lifts, needed)
@@ -124,7 +126,13 @@ pub fn lifts_needed(job: Job, steps: Int) -> Int {
 
     lifts = first_change * (last_change / first_change).pow(F64(round) / F64(rounds))
     change = (lifts * F64(lift_cost)).to_int() else panic("a change is a small number")
-    for cut, count in offers { prices[cut] += change * (1 - count) }
+    for cut, count in offers {
+      if count > 0 { has_had_offer[cut] = true }
+
+      // Until its first offer, a price grows faster and faster, since its plates may lie very deep.
+      if not has_had_offer[cut] and prices[cut] < deepest_dig { prices[cut] += prices[cut] / 2 }
+      prices[cut] += change * (1 - count)
+    }
   }
 
   job.cuts.size + extra_lifts

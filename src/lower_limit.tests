@@ -21,6 +21,14 @@ test "digging is counted when every spare plate is buried too" {
 
 test "one dig can serve two cuts" { expect limit_for("ACC|BCC|BADDD", "AB") == 5 }
 
+test "a plate under thousands of others is priced high enough" {
+  expect limit_for("A{"B".repeat(3000)}|", "A") == 3001
+}
+
+test "hundreds of cuts can compete for the same plates" {
+  expect lifts_needed(lettered_job("AB|".repeat(200), "A".repeat(200)), 20_000_000) == 400
+}
+
 test "no plan beats the limit, however few steps it gets" (seed: u32) {
   job = tiny_job(seed)
   fewest = fewest_lifts(job) else return

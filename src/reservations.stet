@@ -111,9 +111,8 @@ fn Reservations.anneal(edit self, job: Job, steps: Int, edit rng: random.Rng) {
   if open_cuts.is_empty() { return }
 
   pairs = open_cuts.sum(cut => @copies[job.cuts[cut].kind].size)
-  tallest = job.stacks.map(stack => stack.size).max() else 0
   ideal_trades = pairs * trades_per_pair
-  trades = min(ideal_trades, steps / (8 * tallest + 40))
+  trades = min(ideal_trades, steps / (8 * job.tallest() + 40))
   for done in 0..trades {
     cut = open_cuts[rng.below(open_cuts.size)]
     copies = @copies[job.cuts[cut].kind][..]

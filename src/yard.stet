@@ -34,3 +34,6 @@ pub fn Job.kind_count(self) -> Int {
   for plate in @cuts { count = max(count, plate.kind + 1) }
   count
 }
+
+// Returns the most plates that any stack starts with.
+pub fn Job.tallest(self) -> Int { @stacks.map(stack => stack.size).max() else 0 }
