@@ -1,0 +1,60 @@
+#!/usr/bin/env python3
+"""Runs the built program on large yards, and follows its printed plan as a crane operator would."""
+import os
+import random
+import subprocess
+
+OVERHANG = 500
+
+
+def make_job(stack_count, depth, kind_count, cut_count):
+    rng = random.Random(stack_count)
+    sizes = {
+        f"p{kind}": (rng.randint(5500, 6010), rng.randint(1500, 2010), rng.randint(6, 20))
+        for kind in range(kind_count)
+    }
+    stacks = {f"s{at}": rng.choices(list(sizes), k=depth) for at in range(stack_count)}
+    cuts = rng.sample([plate for stack in stacks.values() for plate in stack], cut_count)
+    return 20 * depth, sizes, stacks, cuts
+
+
+def stack_lines(stacks):
+    return [" ".join([f"stack {name}:"] + plates) for name, plates in stacks.items()]
+
+
+def run(height, sizes, stacks, cuts):
+    lines = [f"height: {height}", f"overhang: {OVERHANG}"]
+    lines += [f"plate {name}: {'x'.join(map(str, size))}" for name, size in sizes.items()]
+    lines += stack_lines(stacks) + [f"cut: {' '.join(cuts)}"]
+    return subprocess.check_output([os.environ["PROGRAM"]], input="\n".join(lines), text=True)
+
+
+def check(height, sizes, stacks, cuts):
+    output = run(height, sizes, stacks, cuts)
+    lifts, final_stacks, counts = (part.splitlines()[1:] for part in output.split("\n\n"))
+
+    delivered = []
+    for step, line in enumerate(lifts):
+        number, plate, origin, _, destination = line.split()
+        assert int(number) == step + 1 and stacks[origin].pop() == plate, line
+        if destination == "cutter":
+            delivered.append(plate)
+            continue
+
+        length, width, thickness = sizes[plate]
+        beneath = [sizes[name] for name in stacks[destination]]
+        assert sum(size[2] for size in beneath) + thickness <= height, line
+        assert all(max(length - size[0], width - size[1]) <= OVERHANG for size in beneath), line
+        stacks[destination].append(plate)
+
+    assert delivered == cuts
+    assert final_stacks == stack_lines(stacks)
+    old, new, limit = (int(line.split(":")[1].split(",")[0]) for line in counts)
+    assert len(cuts) < limit <= new == len(lifts) < old, counts
+
+
+check(*make_job(stack_count=20, depth=25, kind_count=100, cut_count=80))
+check(*make_job(stack_count=1000, depth=100, kind_count=10_000, cut_count=10_000))
+
+job = make_job(stack_count=10, depth=12, kind_count=40, cut_count=50)
+assert run(*job) == run(*job), "the same job got two different plans"
