@@ -13,3 +13,11 @@
 4. Every other plate is still in the yard, where the final stacks say that it is.
 5. The new plan never takes more lifts than the old module's.
 6. No plan can take fewer lifts than the lower limit.
+
+## Other rules
+- A trip to the cutter counts as a lift, in both counts and in the lower limit. The crane's travel isn't counted.
+- The crane takes one plate at a time, and never turns it. An empty place takes a plate of any length and width.
+- The new plan may move a plate that isn't in the way yet, to save a lift later or to make room.
+- The old module takes the earlier stack when two are equally near, or hold the wanted plate equally deep.
+- If no stack can take an obstruction, the old module is stuck. The report then names that cut in place of a count, and still prints the new plan.
+- If the list can't be finished, no lifts are printed, even for its first cuts.
