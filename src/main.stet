@@ -45,7 +45,7 @@ fn run(options: Options) {
     fail match e {
       planner.NoPlan(_) => Failure {
         trouble: :no_plan,
-        message: "no plan was found within the limits; try a higher --effort, or add an empty stack",
+        message: "no plan was found; try a higher --effort, or add an empty stack",
       }
       planner.Bug(bug) => Failure { trouble: :bug, message: "internal error: {bug.message}" }
     }

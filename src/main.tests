@@ -61,10 +61,8 @@ test "bad input exits with 2" with scenarios {
 
 test "a job with no plan exits with 1, and prints no lifts" with scenarios {
   with_tool(() => {
-    expect run_command("", input: monday.replace("height: 60", "height: 9")) == refusal(
-      1,
-      "no plan was found within the limits; try a higher --effort, or add an empty stack",
-    )
+    expect run_command("", input: monday.replace("height: 60", "height: 9"))
+      == refusal(1, "no plan was found; try a higher --effort, or add an empty stack")
   })
 }
 

@@ -31,13 +31,13 @@ pub table Bug           | message: Str {
 fn shorter_plan(job: Job, old_plan: OldPlan, found: List<Lift>?) -> Plan {
   claim (fails NoPlan) == (old_plan is :stuck(_) and found is none)
 
-  new = if found is some(lifts) {
-    Plan.checked(job, lifts) else fail Bug.illegal_new_plan
-  } else {
-    none
+  var new: Plan? = none
+  if found is some(lifts) {
+    new = Plan.checked(job, lifts) else fail Bug.illegal_new_plan
   }
 
-  :finished(old_lifts) = old_plan else return new else fail NoPlan {}
+  :finished(old_lifts) = old_plan else { return new else fail NoPlan {} }
+
   previous = Plan.checked(job, old_lifts) else fail Bug.illegal_old_plan
   if new is some(plan) and plan.lifts.size <= old_lifts.size { plan } else { previous }
 }
