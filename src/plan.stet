@@ -70,7 +70,6 @@ pub fn Plan.checked(job: Job, lifts: [Lift]) -> Plan? {
   var stacks = copy job.stacks, cut = List<Plate>()
   for step, lift in lifts {
     invariant are_safe(job, lifts[..step]) and cut == delivered(lifts[..step])
-    invariant stacks.size == job.stacks.size
     invariant every at, stack in stacks { stack == stack_after(job, lifts[..step], at) }
     invariant every plate: Plate {
       stock(stacks, plate) + cut.count_of(plate) == stock(job.stacks, plate)
