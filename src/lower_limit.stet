@@ -8,7 +8,10 @@
 // A real plan is one such way for each stack, in which every price is earned exactly once. So
 // whatever the prices are, its extra lifts cost at least the prices plus the stacks' cheapest ways.
 // Adjusting the prices only makes that limit tighter.
-import ./yard { Job, Plate }
+import ./plan { are_safe, delivered, is_legal, no_plan_beats, stack_after }
+import ./yard { Job, Lift, Plate }
+
+part proofs/lower_limit
 
 // What it costs to set a plate aside. Prices are in the same units, so they can be part of a lift.
 const lift_cost = 1 << 12
@@ -31,11 +34,35 @@ data Opening { cut: Size, kind: Size }
 // Returns the cheapest way for each number of plates left, and each first opening that's still
 // ahead.
 fn cheapest_ways(stack: [Plate], openings: [Opening], prices: [Int]) -> List<List<Way>> {
+  claim result.size == stack.size + 1 and are_cheapest(result[stack.size], stack, openings, prices)
+
   stop = Way { cost: 0, action: :stop }
   var ways = List.filled(stack.size + 1, List.filled(openings.size + 1, stop))
   for level, plate in stack {
+    invariant ways.size == stack.size + 1
+    invariant every row in ways {
+      row.size == openings.size + 1 and row[openings.size].cost == 0
+    }
+
+    invariant are_cheapest(ways[level], stack[..level], openings, prices)
+
     var best_cut = stop, best_price = 0, cut_later: Int? = none
+    prove stack[..level + 1][..level] == stack[..level]
     for at, opening in reverse openings {
+      invariant ways.size == stack.size + 1
+      invariant every row in ways {
+        row.size == openings.size + 1 and row[openings.size].cost == 0
+      }
+
+      invariant are_cheapest(ways[level], stack[..level], openings, prices)
+      invariant best_price == best_price_for(plate.kind, openings[at..], prices)
+      invariant ways[level + 1][at].cost
+        == min(best_cut.cost, ways[level][at].cost + lift_cost - best_price)
+      invariant every done in at..=openings.size {
+        ways[level + 1][done].cost == least_cost(stack[..level + 1], openings[done..], prices)
+      }
+
+      prove openings[at..][1..] == openings[at + 1..]
       if opening.kind == plate.kind {
         price = prices[opening.cut]
         cost = ways[level][at + 1].cost - price
@@ -58,6 +85,8 @@ fn cheapest_ways(stack: [Plate], openings: [Opening], prices: [Int]) -> List<Lis
 // Returns the cost of the stack's cheapest way, and adds one to `offers` for each cut that it
 // serves.
 fn dig_alone(stack: [Plate], openings: [Opening], prices: [Int], edit offers: [Int]) -> Int {
+  claim result == least_cost(stack, openings, prices)
+
   ways = cheapest_ways(stack, openings, prices)
   var ahead = 0
   for left in reverse 1..=stack.size {
@@ -80,17 +109,39 @@ data Horizon { cuts: Size, openings: List<List<Opening>>, steps_per_round: Int }
 
 // Takes in cuts until the list ends, or a round takes `max_steps`.
 fn Horizon.new(job: Job, max_steps: Int) -> Horizon {
+  claim is_horizon_of(job, result)
+
   var holders = List.filled(job.kind_count(), List<Size>())
   for at, stack in job.stacks {
-    for plate in stack {
+    invariant every kind, of_kind in holders { of_kind == holders_of(job.stacks, at, kind) }
+
+    for level, plate in stack {
+      invariant every kind, of_kind in holders {
+        of_kind
+          == holders_of(job.stacks, at, kind)
+            + if holds_kind(stack[..level], kind) { [at] } else { [] }
+      }
+
       if holders[plate.kind].last() != at { holders[plate.kind].push(at) }
     }
   }
 
   var openings = job.stacks.map(_ => List<Opening>()), cuts = 0, steps = 0
   while cuts < job.cuts.size and steps < max_steps {
+    invariant 0 <= cuts <= job.cuts.size and openings.size == job.stacks.size
+    invariant every at, stack in job.stacks {
+      openings[at] == openings_for(stack, priced_cuts(job.cuts, cuts))
+    }
+
     kind = job.cuts[cuts].kind
-    for at in holders[kind] {
+    for done, at in holders[kind] {
+      invariant openings.size == job.stacks.size
+      invariant every other, stack in job.stacks {
+        openings[other]
+          == openings_for(stack, priced_cuts(job.cuts, cuts))
+            + if holders[kind][..done].has(other) { [Opening { cut: cuts, kind }] } else { [] }
+      }
+
       openings[at].push(Opening { cut: cuts, kind })
       steps += job.stacks[at].size
     }
@@ -104,9 +155,22 @@ fn Horizon.new(job: Job, max_steps: Int) -> Horizon {
 // Returns the extra lifts that these prices show to be needed, and how many plates each cut was
 // offered.
 fn price_round(job: Job, horizon: Horizon, prices: [Int]) -> (Int, List<Int>) {
+  proved require is_horizon_of(job, horizon) and prices.size == horizon.cuts
+  claim no_plan_beats(job, job.cuts.size + result.0)
+
+  spec priced = priced_cuts(job.cuts, horizon.cuts)
   var cost = prices.sum(), offers = List.filled(horizon.cuts, 0)
   for at, stack in job.stacks {
+    invariant cost == prices.sum() + yard_cost(job, [], at, priced, prices)
+
+    proof cost_ignores_other_kinds(stack, stack.size, priced, prices)
     cost += dig_alone(stack, horizon.openings[at], prices, edit offers)
+  }
+
+  prove every lifts: List<Lift> {
+    if is_legal(job, lifts) { cost <= (lifts.size - job.cuts.size) * lift_cost }
+  } by {
+    whole_plan(job, lifts, prices)
   }
 
   (cost.ceil_div(lift_cost), offers)
@@ -114,12 +178,16 @@ fn price_round(job: Job, horizon: Horizon, prices: [Int]) -> (Int, List<Int>) {
 
 // More steps can give a tighter limit.
 pub fn lifts_needed(job: Job, steps: Int) -> Int {
+  claim no_plan_beats(job, result)
+
   horizon = Horizon.new(job, steps / min_rounds)
   rounds = (steps / horizon.steps_per_round).clamp(min_rounds, max_rounds)
   deepest_dig = job.tallest() * lift_cost
   var prices = List.filled(horizon.cuts, 0), extra_lifts = 0
   var has_had_offer = List.filled(horizon.cuts, false)
   for round in 0..rounds {
+    invariant prices.size == horizon.cuts and no_plan_beats(job, job.cuts.size + extra_lifts)
+
     (needed, offers) = price_round(job, horizon, prices)
     extra_lifts = max(extra_lifts, needed)
     if offers.all(count => count == 1) { break }  // No prices can do better than these.

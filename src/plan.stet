@@ -22,14 +22,16 @@ pub type Plan {
     stock(@final_stacks, plate) + @job.cuts.count_of(plate) == stock(@job.stacks, plate)
   }
 
-spec fn stack_after(job: Job, lifts: [Lift], at: Int) -> [Plate] {
+pub spec fn stack_after(job: Job, lifts: [Lift], at: Int) -> [Plate] {
   last = lifts.last() else return job.stacks.get(at) else []
   stack = stack_after(job, lifts[..lifts.size - 1], at)
   if last.from == at { return stack[..max(stack.size - 1, 0)] }
   if last.to is :stack(to) and to == at { stack + [last.plate] } else { stack }
 }
 
-spec fn delivered(lifts: [Lift]) -> [Plate] {
+pub spec fn delivered(lifts: [Lift]) -> [Plate] {
+  claim result.size <= lifts.size
+
   last = lifts.last() else return []
   delivered(lifts[..lifts.size - 1]) + if last.to is :cutter { [last.plate] } else { [] }
 }
@@ -54,12 +56,19 @@ spec fn is_safe(job: Job, earlier: [Lift], lift: Lift) -> Bool {
     }
 }
 
-spec fn are_safe(job: Job, lifts: [Lift]) -> Bool {
+pub spec fn are_safe(job: Job, lifts: [Lift]) -> Bool {
   every step in 0..lifts.size { is_safe(job, lifts[..step], lifts[step]) }
 }
 
 pub spec fn is_legal(job: Job, lifts: [Lift]) -> Bool {
   are_safe(job, lifts) and delivered(lifts) == job.cuts
+}
+
+// Every legal plan for the job takes at least `count` lifts.
+pub spec fn no_plan_beats(job: Job, count: Int) -> Bool {
+  every lifts: List<Lift> {
+    if is_legal(job, lifts) { lifts.size >= count }
+  }
 }
 
 // Carries out the lifts on a copy of the yard. Returns none if they break a rule.

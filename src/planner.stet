@@ -1,7 +1,7 @@
 // Runs the old module and the search, checks what they propose, and keeps the shorter plan.
 import ./lower_limit
 import ./old_module { OldModule, OldPlan }
-import ./plan { Plan, is_legal }
+import ./plan { Plan, is_legal, no_plan_beats }
 import ./search
 import ./yard { Job, Lift }
 
@@ -16,6 +16,8 @@ pub type Comparison {
     @plan.lifts.size <= lifts.size and is_legal(@plan.job, lifts)
   }
 
+  // No plan can take fewer lifts than the lower limit, so one that reaches it is a shortest one.
+  claim no_plan_beats(@plan.job, @lower_limit)
   claim @lower_limit <= @plan.lifts.size
 
 pub data NoPlan {}
