@@ -39,22 +39,14 @@ fn cheapest_ways(stack: [Plate], openings: [Opening], prices: [Int]) -> List<Lis
   stop = Way { cost: 0, action: :stop }
   var ways = List.filled(stack.size + 1, List.filled(openings.size + 1, stop))
   for level, plate in stack {
-    invariant ways.size == stack.size + 1
-    invariant every row in ways {
-      row.size == openings.size + 1 and row[openings.size].cost == 0
-    }
-
     invariant are_cheapest(ways[level], stack[..level], openings, prices)
 
     var best_cut = stop, best_price = 0, cut_later: Int? = none
-    prove stack[..level + 1][..level] == stack[..level]
     for at, opening in reverse openings {
-      invariant ways.size == stack.size + 1
       invariant every row in ways {
         row.size == openings.size + 1 and row[openings.size].cost == 0
       }
 
-      invariant are_cheapest(ways[level], stack[..level], openings, prices)
       invariant best_price == best_price_for(plate.kind, openings[at..], prices)
       invariant ways[level + 1][at].cost
         == min(best_cut.cost, ways[level][at].cost + lift_cost - best_price)
@@ -62,7 +54,6 @@ fn cheapest_ways(stack: [Plate], openings: [Opening], prices: [Int]) -> List<Lis
         ways[level + 1][done].cost == least_cost(stack[..level + 1], openings[done..], prices)
       }
 
-      prove openings[at..][1..] == openings[at + 1..]
       if opening.kind == plate.kind {
         price = prices[opening.cut]
         cost = ways[level][at + 1].cost - price
@@ -186,8 +177,6 @@ pub fn lifts_needed(job: Job, steps: Int) -> Int {
   var prices = List.filled(horizon.cuts, 0), extra_lifts = 0
   var has_had_offer = List.filled(horizon.cuts, false)
   for round in 0..rounds {
-    invariant prices.size == horizon.cuts and no_plan_beats(job, job.cuts.size + extra_lifts)
-
     (needed, offers) = price_round(job, horizon, prices)
     extra_lifts = max(extra_lifts, needed)
     if offers.all(count => count == 1) { break }  // No prices can do better than these.

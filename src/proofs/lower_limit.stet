@@ -81,18 +81,10 @@ proof fn cost_ignores_other_kinds(stack: [Plate], left: Int, ahead: [Opening], p
     == least_cost(stack[..left], ahead, prices)
 
   if left == 0 or ahead.size == 0 { return }
-  prove holds_kind(stack, stack[left - 1].kind)
-  prove stack[..left][..left - 1] == stack[..left - 1]
   best_price_ignores_other_kinds(stack, stack[left - 1].kind, ahead, prices)
   cost_ignores_other_kinds(stack, left, ahead[1..], prices)
   cost_ignores_other_kinds(stack, left - 1, ahead, prices)
   cost_ignores_other_kinds(stack, left - 1, ahead[1..], prices)
-  if holds_kind(stack, ahead[0].kind) {
-    prove openings_for(stack, ahead) == [ahead[0]] + openings_for(stack, ahead[1..])
-    prove openings_for(stack, ahead)[1..] == openings_for(stack, ahead[1..])
-  } else {
-    prove openings_for(stack, ahead) == openings_for(stack, ahead[1..])
-  }
 }
 
 // The total for the first `count` stacks, as they stand after `lifts`.
@@ -123,7 +115,6 @@ proof fn after_setting_aside(
       - (if to < count { price } else { 0 })
 
   if count <= 0 { return }
-  prove (lifts + [lift])[..lifts.size] == lifts
   after_setting_aside(job, lifts, lift, to, count - 1, ahead, prices)
   setting_down(stack_after(job, lifts, to), lift.plate, ahead, prices)
 }
@@ -143,7 +134,6 @@ proof fn after_cutting(
       + if lift.from < count { price_of(ahead[0], prices) } else { 0 }
 
   if count <= 0 { return }
-  prove (lifts + [lift])[..lifts.size] == lifts
   after_cutting(job, lifts, lift, count - 1, ahead, prices)
 }
 
@@ -164,25 +154,16 @@ proof fn so_far(job: Job, lifts: [Lift], prices: [Int]) {
     <= (lifts.size - delivered(lifts).size) * lift_cost
       + yard_cost(job, lifts, job.stacks.size, priced[made..], prices)
 
-  if lifts.size == 0 {
-    prove lifts == []
-    prove priced[0..] == priced
-    return
-  }
+  if lifts.size == 0 { return }
 
   earlier = lifts[..lifts.size - 1]
   lift = lifts[lifts.size - 1]
-  prove lifts == earlier + [lift]
-  prove every step in 0..earlier.size { earlier[..step] == lifts[..step] }
   so_far(job, earlier, prices)
   if lift.to is :stack(to) {
     after_setting_aside(job, earlier, lift, to, job.stacks.size, priced[made..], prices)
   } else if delivered(earlier).size < prices.size {
-    prove delivered(lifts)[made - 1] == lift.plate
-    prove priced[made - 1..][1..] == priced[made..]
     after_cutting(job, earlier, lift, job.stacks.size, priced[made - 1..], prices)
   } else {
-    prove priced[made..] == []
     nothing_ahead(job, lifts, job.stacks.size, prices)
   }
 }
