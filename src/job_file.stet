@@ -1,6 +1,8 @@
 // Reads the text that describes a job. README.md has the format.
 import ./yard { Job, Limits, Microns, Plate }
 
+part proofs/job_file
+
 // A job, with the names that the shop gave to its kinds of plate and to its stacks.
 pub data NamedJob { job: Job, plate_names: List<Text>, stack_names: List<Text> }
 
@@ -41,11 +43,15 @@ fn describe(problem: Problem) -> Text {
 type Millimeters = Decimal(3)
 
 fn parse_distance(text: Str) -> Microns {
+  claim if succeeds { is_distance(text, result) }
+
   millimeters = Millimeters.read(text.trim()) else fail Problem.bad_distance(text.trim())
   Microns.of(millimeters.units) else fail Problem.bad_distance(text.trim())
 }
 
 fn parse_plate(kind: Size, text: Str) -> Plate {
+  claim if succeeds { result.kind == kind and is_size_of(text, result) }
+
   sides = text.split('x').list()
   if sides.size != 3 { fail Problem.bad_size }
   length = parse_distance(sides[0])
@@ -68,11 +74,26 @@ type Draft {
   plates: Map<Text, Plate> = Map(),
   stacks: Map<Text, List<Plate>> = Map(),
   cuts: List<Plate> = [],
+  lines: ProofOnly<List<List<u8>>> = proof_only([]),
 }
+  claim every line in @lines { is_understood(line) }
+  claim is_limit_so_far(lines_for("height", @lines), @limits.get("height"))
+  claim is_limit_so_far(lines_for("overhang", @lines), @limits.get("overhang"))
+  claim are_names_of(lines_for("plate", @lines), @plates.entry_list().map(entry => entry.key))
+  claim are_names_of(lines_for("stack", @lines), @stacks.entry_list().map(entry => entry.key))
+  claim every name, plate in @plates { is_plate_called(lines_for("plate", @lines), name, plate) }
+  claim are_stacks_of(@lines, @stacks.entry_list().map(entry => entry.value))
+  claim are_cuts_of(@lines, @cuts)
 
 fn Draft.plates_named(self, names: Str) -> List<Plate> {
+  claim if succeeds {
+    are_plates_called(lines_for("plate", @lines), names.bytes.word_list(), result)
+  }
+
   var plates = List<Plate>()
   for name in names.words() {
+    invariant _rest.remaining() == names.bytes.word_list()[plates.size..]
+
     plates.push(@plates.get(name) else fail Problem.unknown_plate(name))
   }
 
@@ -80,7 +101,14 @@ fn Draft.plates_named(self, names: Str) -> List<Plate> {
 }
 
 fn Draft.add(edit self, line: Str) {
+  claim if succeeds { @lines == old @lines + [line.bytes] }
+
   (head, some(body)) = line.cut(':') else fail Problem.unknown_line
+  spec lines = @lines + [line.bytes]
+  prove head_of(line) == head.bytes.word_list() and body_of(line) == body
+  spec stacks = @stacks.entry_list().map(entry => entry.value)
+  proof stacks_after(@lines, line, stacks, [])
+  proof cuts_after(@lines, line, @cuts, [])
   match head.words().list() {
     [limit] if limit is "height" | "overhang" => {
       if @limits.has(limit) { fail Problem.repeated(limit) }
@@ -94,11 +122,28 @@ fn Draft.add(edit self, line: Str) {
     ["stack", name] => {
       check_name(name)
       if @stacks.has(name) { fail Problem.repeated("stack {name}") }
-      @stacks[name] = @plates_named(body)
+      plates = @plates_named(body)
+      proof stacks_after(@lines, line, stacks, plates)
+      @stacks[name] = plates
     }
-    ["cut"] => @cuts.append(@plates_named(body))
+    ["cut"] => {
+      plates = @plates_named(body)
+      proof cuts_after(@lines, line, @cuts, plates)
+      @cuts.append(plates)
+    }
     else => fail Problem.unknown_line
   }
+
+  // These are Draft's claims, which are too much for the prover all at once.
+  prove is_understood(line)
+  prove is_limit_so_far(lines_for("height", lines), @limits.get("height"))
+  prove is_limit_so_far(lines_for("overhang", lines), @limits.get("overhang"))
+  prove are_names_of(lines_for("plate", lines), @plates.entry_list().map(entry => entry.key))
+  prove are_names_of(lines_for("stack", lines), @stacks.entry_list().map(entry => entry.key))
+  prove every name, plate in @plates { is_plate_called(lines_for("plate", lines), name, plate) }
+  prove are_stacks_of(lines, @stacks.entry_list().map(entry => entry.value))
+  prove are_cuts_of(lines, @cuts)
+  @lines = proof_only(lines)
 }
 
 fn Draft.check_stock(self) {
@@ -114,6 +159,8 @@ fn Draft.check_stock(self) {
 }
 
 fn Draft.finish(self) -> NamedJob {
+  claim if succeeds { describes(@lines, result) }
+
   height = @limits.get("height") else fail Problem.missing_limit("height")
   overhang = @limits.get("overhang") else fail Problem.missing_limit("overhang")
   @check_stock()
@@ -125,8 +172,13 @@ fn Draft.finish(self) -> NamedJob {
 }
 
 pub fn parse(text: Str) -> NamedJob {
+  // The job holds just what the file says. That a good file is never refused is only tested.
+  claim if succeeds { describes(statements(text.lines()), result) }
+
   var draft = Draft {}
   for index, line in text.lines() {
+    invariant draft.lines == statements(text.lines()[..index])
+
     (content, _) = line.cut('#')
     if content.is_blank() { continue }
     draft.add(content) catch problem { fail Mistake { line: index + 1, problem } }

@@ -1,3 +1,7 @@
+import random
+import ./job_text { with_names, written }
+import ./samples { tiny_job }
+
 const sample = """
   # Monday
   height: 300
@@ -68,3 +72,46 @@ test "a damaged file is read or refused, without a panic" (position: u16, new_by
   if new_byte is some(byte) { bytes[at] = byte } else { bytes.truncate(at) }
   _ = mistake_in(bytes.utf8_lossy())
 }
+
+// Multiplies every distance by one drawn number, up to the largest that a file may give.
+fn enlarged(job: Job, seed: u32) -> Job {
+  var rng = random.new(seed)
+  factor = rng.between(1, 10.pow(rng.between(0, 8)))
+  Job {
+    limits: Limits { height: job.limits.height * factor, overhang: job.limits.overhang * factor },
+    stacks: job.stacks.map(stack => stack.map(plate => plate_times(plate, factor))),
+    cuts: job.cuts.map(plate => plate_times(plate, factor)),
+  }
+}
+
+fn plate_times(plate: Plate, factor: Int) -> Plate {
+  Plate {
+    ..plate,
+    length: plate.length * factor,
+    width: plate.width * factor,
+    thickness: plate.thickness * factor,
+  }
+}
+
+test "any job is read back as it was written, however the file is laid out" (seed: u32) {
+  named = with_names(enlarged(tiny_job(seed), seed), seed)
+  expect parse(written(named, seed)) == named
+}
+
+test "a job is refused for a shortage only if the yard has too few" (seed: u32) {
+  job = tiny_job(seed)
+  plates = job.stacks.flat_map(stack => stack)
+  extra = plates.first() else return
+  named = with_names(Job { ..job, cuts: job.cuts + [extra] }, seed)
+  in_yard = plates.count(plate => plate == extra)
+  if job.cuts.count(plate => plate == extra) < in_yard {
+    expect parse(written(named, seed)) == named
+  } else {
+    name = named.plate_names[extra.kind]
+    expect mistake_in(written(named, seed))
+      == "the cutting list needs more of {name} than the {in_yard} in the yard"
+  }
+}
+
+expect parse("height: 1000000\noverhang: 0").job.limits
+  == Limits { height: 1_000_000_000, overhang: 0 }
