@@ -92,8 +92,6 @@ fn Draft.plates_named(self, names: Str) -> List<Plate> {
 
   var plates = List<Plate>()
   for name in names.words() {
-    invariant _rest.remaining() == names.bytes.word_list()[plates.size..]
-
     plates.push(@plates.get(name) else fail Problem.unknown_plate(name))
   }
 

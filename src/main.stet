@@ -29,6 +29,12 @@ table Trouble | exit_code: u8 {
 type Failure { trouble: Trouble, message: Text }
 
 fn read_job(file: cli.FileOrDash?) -> job_file.NamedJob {
+  claim if succeeds {
+    any io.Reader.read_all(_, _) returned bytes {
+      any job_file.parse(text) returned named { text.bytes == bytes and named == result }
+    }
+  }
+
   bytes = io.reader_or_stdin(file?.path()).read_all() catch e {
     fail Failure { trouble: :bad_input, message: "{e}" }
   }
@@ -40,6 +46,22 @@ fn read_job(file: cli.FileOrDash?) -> job_file.NamedJob {
 }
 
 fn run(options: Options) {
+  // All that's printed is one report, of a checked plan for the job that was read.
+  claim never uses Stdout except [io.write_stdout]
+  claim io.write_stdout.calls.size <= 1
+  claim before io.write_stdout(printed) {
+    last read_job(file) returned named
+      and file == options.file
+      and last planner.compare(job, _) returned comparison
+      and job == named.job
+      and last report.text(names, shown) returned text
+      and names == named
+      and shown == comparison
+      and printed == text.bytes
+  }
+
+  claim if succeeds { io.write_stdout returned _ }
+
   named = read_job(options.file)
   comparison = planner.compare(named.job, options.effort * steps_per_effort) catch e {
     fail match e {
@@ -57,6 +79,12 @@ fn run(options: Options) {
 }
 
 fn main() -> u8 {
+  // A run that prints any of a plan exits with 0, or with 3 if the plan may be incomplete.
+  claim never uses Stdout except [cli.read, cli.report, run]
+  claim run.calls.size <= 1
+  claim if run called { result == 0 or result == 3 or io.write_stdout never called }
+  claim if run called and result == 0 { run returned _ }
+
   options = cli.read<Options>("digout") catch e { return cli.report(e) }
   run(options) catch failure {
     return io.report(failure.trouble.exit_code, "digout: {system.unquoted_line(failure.message)}")

@@ -3,8 +3,14 @@ import unicode
 import ./job_file { NamedJob }
 import ./plan { Plan }
 import ./planner { Comparison }
+import ./yard { Lift, Plate }
 
-fn lifts(names: NamedJob, plan: Plan) -> Text {
+part proofs/report
+
+fn lift_rows(names: NamedJob, plan: Plan) -> List<List<Text>> {
+  claim result.size == plan.lifts.size
+  claim every step, row in result { is_row_for(names, step + 1, plan.lifts[step], row) }
+
   var rows = List<List<Text>>()
   for step, lift in plan.lifts {
     to = match lift.to {
@@ -16,15 +22,27 @@ fn lifts(names: NamedJob, plan: Plan) -> Text {
     rows.push(["{step + 1}", names.plate_names[lift.plate.kind], from, "-> {to}"])
   }
 
-  "Lifts\n{unicode.format_table(rows, [:right])}"
+  rows
+}
+
+fn lifts(names: NamedJob, plan: Plan) -> Text {
+  "Lifts\n{unicode.format_table(lift_rows(names, plan), [:right])}"
 }
 
 // These lines are in the job file's format, so that they can start the next job.
 fn final_stacks(names: NamedJob, plan: Plan) -> Text {
+  claim result == "Final stacks, from the ground up\n" + stack_lines(names, plan.final_stacks)
+
   var text = "Final stacks, from the ground up\n"
   for at, stack in plan.final_stacks {
     text.add("stack {names.stack_names[at]}:")
-    for plate in stack { text.add(" {names.plate_names[plate.kind]}") }
+    spec start = text
+    for level, plate in stack {
+      invariant text == start + plate_list(names, stack[..level])
+
+      text.add(" {names.plate_names[plate.kind]}")
+    }
+
     text.add("\n")
   }
 
@@ -32,6 +50,8 @@ fn final_stacks(names: NamedJob, plan: Plan) -> Text {
 }
 
 fn counts(comparison: Comparison) -> Text {
+  claim result == "Number of lifts\n" + count_lines(comparison)
+
   new_count = comparison.plan.lifts.size
   verdict = if new_count == comparison.lower_limit { ", the fewest possible" } else { "" }
   old_count = match comparison.old_plan {
@@ -49,5 +69,16 @@ fn counts(comparison: Comparison) -> Text {
 }
 
 pub fn text(names: NamedJob, comparison: Comparison) -> Text {
+  proved require comparison.plan.job == names.job
+
+  // The report shows this plan, by the job's names. Lining up the columns is only tested.
+  claim result
+    == "Lifts\n"
+      + unicode.format_table(lift_rows(names, comparison.plan), [:right]).bytes
+      + "\nFinal stacks, from the ground up\n"
+      + stack_lines(names, comparison.plan.final_stacks)
+      + "\nNumber of lifts\n"
+      + count_lines(comparison)
+
   "{lifts(names, comparison.plan)}\n{final_stacks(names, comparison.plan)}\n{counts(comparison)}"
 }
