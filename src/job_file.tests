@@ -1,4 +1,5 @@
 import random
+import unicode
 import ./job_text { with_names, written }
 import ./samples { tiny_job }
 
@@ -115,3 +116,15 @@ test "a job is refused for a shortage only if the yard has too few" (seed: u32) 
 
 expect parse("height: 1000000\noverhang: 0").job.limits
   == Limits { height: 1_000_000_000, overhang: 0 }
+
+// The table of lifts replaces or drops some characters, which could make two names look the same.
+test "every character that a name may have is printed as it is" {
+  var name = ""
+  for code in 0..=0x10ffff {
+    char = Char.of(u32(code)) else continue
+    check_name("{char}") catch _ { continue }
+    name.push_char(char)
+  }
+
+  expect unicode.format_table([["{name}", "end"]], []) == "{name}  end\n"
+}

@@ -1,5 +1,11 @@
 // These tests run the real main, and the real C code, on a simulated machine.
 import server/scenarios { CommandResult, run_command }
+import ./exhaustive { fewest_lifts }
+import ./job_text { with_names, written }
+import ./old_module { OldModule }
+import ./plan { Plan }
+import ./samples { tiny_job }
+import ./yard { Lift }
 
 const monday = """
   height: 60
@@ -91,5 +97,79 @@ test "an empty cutting list leaves the yard as it is" with scenarios {
       "Lifts\n\nFinal stacks, from the ground up\nstack west: deck rib\n"
     )
     expect result.stdout.contains("new plan:    0, the fewest possible\n")
+  })
+}
+
+test "a plan that fails a check exits with 4, and isn't printed" with scenarios {
+  with_tool(() => {
+    OldModule.accepts.answer_next(false)
+    expect run_command("monday")
+      == refusal(4, "internal error: the old module's check refuses the plan")
+
+    // This plan cuts nothing, so it would be the shorter one.
+    OldModule.plan.answer_next(:finished([]))
+    expect run_command("monday")
+      == refusal(4, "internal error: the old module's plan breaks a rule")
+  })
+}
+
+const readme: [u8] = embed "../README.md"
+const example_job: [u8] = embed "../examples/monday.txt"
+
+// Returns the indented block that's between two lines of README.md.
+fn readme_block(before: Str, after: Str) -> Text {
+  (_, some(rest)) =
+    readme.utf8_lossy().cut_text("{before}\n\n") else panic("README.md has no {before}")
+  (block, _) = rest.cut_text("\n\n{after}")
+  block.lines().map(line => "{line.trim_prefix("    ")}\n").join("")
+}
+
+test "README.md shows the example job, and the plan that it gets" with scenarios {
+  expect readme_block("That job is:", "and its plan is:").bytes == example_job
+  with_tool(() => {
+    expect run_command("", input: example_job)
+      == CommandResult { stdout: readme_block("and its plan is:", "With no file") }
+  })
+}
+
+fn position(names: [Text], name: Str) -> Size {
+  names.find_where(known => known == name) else panic("the job has no {name}")
+}
+
+fn read_lift(named: job_file.NamedJob, number: Int, line: Str) -> Lift {
+  [shown_number, name, from, "->", to] = line.words().list() else panic("{line} isn't a lift")
+  expect shown_number == "{number}"
+  kind = position(named.plate_names, name)
+  Lift {
+    plate: named.job.stacks.flat_map(stack => stack).first_where(plate => plate.kind == kind)
+      else panic("the yard has no {name}"),
+    from: position(named.stack_names, from),
+    to: if to == "cutter" { :cutter } else { :stack(position(named.stack_names, to)) },
+  }
+}
+
+test "a drawn job's printed plan can be followed, and leaves the printed stacks" (seed: u32)
+    with scenarios {
+  named = with_names(tiny_job(seed), seed)
+  with_tool(() => {
+    result = run_command("--effort 1", input: written(named, seed))
+    fewest = fewest_lifts(named.job) else {
+      expect result == refusal(1, "no plan was found; try a higher --effort, or add an empty stack")
+      return
+    }
+
+    expect result.exit_code == 0
+    [table, stacks, counts] =
+      result.stdout.split_text("\n\n").list() else panic("a report has three parts")
+    rows = table.lines()
+    lifts = List.filled_by(rows.size - 1, step => read_lift(named, step + 1, rows[step + 1]))
+    plan = Plan.checked(named.job, lifts) else panic("the printed lifts break a rule")
+    expect lifts.size == fewest and counts.lines()[2].words().get(2)?.trim_suffix(",") == "{fewest}"
+
+    expect stacks.lines().size == plan.final_stacks.size + 1
+    for at, stack in plan.final_stacks {
+      plates = stack.map(plate => " {named.plate_names[plate.kind]}").join("")
+      expect stacks.lines()[at + 1] == "stack {named.stack_names[at]}:{plates}"
+    }
   })
 }
