@@ -2,6 +2,7 @@
 import server/scenarios { CommandResult, run_command }
 import ./exhaustive { fewest_lifts }
 import ./job_text { with_names, written }
+import ./old_model { modeled_plan }
 import ./old_module { OldModule }
 import ./plan { Plan }
 import ./samples { tiny_job }
@@ -165,6 +166,11 @@ test "a drawn job's printed plan can be followed, and leaves the printed stacks"
     lifts = List.filled_by(rows.size - 1, step => read_lift(named, step + 1, rows[step + 1]))
     plan = Plan.checked(named.job, lifts) else panic("the printed lifts break a rule")
     expect lifts.size == fewest and counts.lines()[2].words().get(2)?.trim_suffix(",") == "{fewest}"
+
+    expect counts.lines()[1] == match modeled_plan(named.job) {
+      :finished(old_lifts) => "old module:  {old_lifts.size}"
+      :stuck(cuts_made) => "old module:  stuck at cut {cuts_made + 1} of {named.job.cuts.size}"
+    }
 
     expect stacks.lines().size == plan.final_stacks.size + 1
     for at, stack in plan.final_stacks {

@@ -1,6 +1,8 @@
 // These tests call the real C code.
+import random
+import ./old_model { modeled_plan }
 import ./plan { Plan }
-import ./samples { in_letters, lettered_job, tiny_job }
+import ./samples { crowded_job, in_letters, lettered_job, shop_job, tiny_job }
 
 fn old_plan(job: Job) -> Text {
   match OldModule.plan(job) {
@@ -29,6 +31,12 @@ test "it gives up if an obstruction has nowhere to go, or a plate is missing" {
   expect old_plan(job) == "stuck after 1"
 }
 
+test "it makes the same moves as a model of it, or is stuck at the same cut" (seed: u32) {
+  for job in [tiny_job(seed), crowded_job(seed), shop_job(seed)] {
+    expect OldModule.plan(job) == modeled_plan(job)
+  }
+}
+
 test "its plans pass the proved check" (seed: u32) {
   job = tiny_job(seed)
   if OldModule.plan(job) is :finished(lifts) { expect Plan.checked(job, lifts) is not none }
@@ -53,4 +61,17 @@ test "its check follows the yard from one lift to the next" {
   expect OldModule.accepts(job, lifts)
   expect not OldModule.accepts(job, lifts.reversed())
   expect not OldModule.accepts(job, lifts + lifts[1..])
+}
+
+test "its check agrees with the proved one after any run of legal lifts" (seed: u32) {
+  job = Job { ..crowded_job(seed), cuts: [] }
+  var rng = random.new(seed), stacks = copy job.stacks, lifts = List<Lift>()
+  for _ in 0..40 {
+    from = rng.below(stacks.size)
+    plate = stacks[from].last() else continue
+    tried = lifts + [Lift { plate, from, to: :stack(rng.below(stacks.size)) }]
+    plan = Plan.checked(job, tried)
+    expect OldModule.accepts(job, tried) == (plan is not none)
+    if plan is some(legal) { (stacks, lifts) = (legal.final_stacks, legal.lifts) }
+  }
 }

@@ -46,6 +46,25 @@ pub fn tiny_job(seed: u32) -> Job {
   Job { limits, stacks, cuts: rng.sample(plates, rng.between(plates.size / 2, plates.size)) }
 }
 
+// Makes a row of up to 16 stacks, in which few have room, so that the nearest may be far away.
+pub fn crowded_job(seed: u32) -> Job {
+  var rng = random.new(seed)
+  kinds = List.filled_by(rng.between(2, 12), kind => Plate {
+    kind,
+    length: rng.between(1, 4),
+    width: rng.between(1, 4),
+    thickness: rng.between(1, 3),
+  })
+
+  stacks = List.filled_by(rng.between(5, 16), _ => {
+    List.filled_by(rng.between(0, 8), _ => kinds[rng.below(kinds.size)])
+  })
+
+  plates = stacks.flat_map(stack => stack)
+  limits = Limits { height: rng.between(8, 20), overhang: rng.between(1, 3) }
+  Job { limits, stacks, cuts: rng.sample(plates, rng.between(0, plates.size)) }
+}
+
 // Makes a yard of 12 stacks of 15 plates, in 60 kinds of about the same size, with 50 to be cut.
 pub fn shop_job(seed: u32) -> Job {
   var rng = random.new(seed)

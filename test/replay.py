@@ -29,7 +29,41 @@ def run(height, sizes, stacks, cuts):
     return subprocess.check_output([os.environ["PROGRAM"]], input="\n".join(lines), text=True)
 
 
+def fits(height, sizes, plate, stack):
+    length, width, thickness = sizes[plate]
+    beneath = [sizes[name] for name in stack]
+    return sum(size[2] for size in beneath) + thickness <= height and all(
+        max(length - size[0], width - size[1]) <= OVERHANG for size in beneath
+    )
+
+
+def old_count(height, sizes, stacks, cuts):
+    """Works out what the report should say of the old module, from the rules in NOTES.md."""
+    row = [list(stack) for stack in stacks.values()]
+    holders = {name: [] for name in sizes}
+    for at, stack in enumerate(row):
+        for plate in stack:
+            holders[plate].append(at)
+
+    lifts = 0
+    for cut, wanted in enumerate(cuts):
+        _, origin = min((row[at][::-1].index(wanted), at) for at in holders[wanted])
+        by_distance = sorted(range(len(row)), key=lambda at: (abs(at - origin), at))[1:]
+        while (plate := row[origin].pop()) != wanted:
+            to = next((at for at in by_distance if fits(height, sizes, plate, row[at])), None)
+            if to is None:
+                return f"stuck at cut {cut + 1} of {len(cuts)}"
+            row[to].append(plate)
+            holders[plate].remove(origin)
+            holders[plate].append(to)
+            lifts += 1
+        holders[wanted].remove(origin)
+        lifts += 1
+    return str(lifts)
+
+
 def check(height, sizes, stacks, cuts):
+    expected_old = old_count(height, sizes, stacks, cuts)
     output = run(height, sizes, stacks, cuts)
     lifts, final_stacks, counts = (part.splitlines()[1:] for part in output.split("\n\n"))
 
@@ -41,14 +75,12 @@ def check(height, sizes, stacks, cuts):
             delivered.append(plate)
             continue
 
-        length, width, thickness = sizes[plate]
-        beneath = [sizes[name] for name in stacks[destination]]
-        assert sum(size[2] for size in beneath) + thickness <= height, line
-        assert all(max(length - size[0], width - size[1]) <= OVERHANG for size in beneath), line
+        assert fits(height, sizes, plate, stacks[destination]), line
         stacks[destination].append(plate)
 
     assert delivered == cuts
     assert final_stacks == stack_lines(stacks)
+    assert counts[0] == f"old module:  {expected_old}", (counts, expected_old)
     old, new, limit = (int(line.split(":")[1].split(",")[0]) for line in counts)
     assert len(cuts) < limit <= new == len(lifts) < old, counts
 

@@ -1,0 +1,35 @@
+// A slow model of the old module, written from SPEC.md and NOTES.md. It shares no code with
+// legacy/.
+import ./old_module { OldPlan }
+import ./yard { Job, Lift, Plate }
+
+// Returns how many plates lie on the highest one like `wanted`.
+fn depth_of(wanted: Plate, stack: [Plate]) -> Int? { stack.reversed().find(wanted) }
+
+fn has_room(job: Job, plate: Plate, stack: [Plate]) -> Bool {
+  stack.sum(below => below.thickness) + plate.thickness <= job.limits.height
+    and stack.all(
+      below => max(plate.length - below.length, plate.width - below.width) <= job.limits.overhang
+    )
+}
+
+pub fn modeled_plan(job: Job) -> OldPlan {
+  var stacks = copy job.stacks, lifts = List<Lift>()
+  places = List.filled_by(stacks.size, at => at)
+  for cuts_made, wanted in job.cuts {
+    holders = places.filter(at => stacks[at].has(wanted))
+    from = holders.min_by(at => (depth_of(wanted, stacks[at]) else panic("it holds one"), at))
+      else return :stuck(cuts_made)
+
+    while stacks[from].pop() is some(plate) and plate != wanted {
+      others = places.filter(at => at != from and has_room(job, plate, stacks[at]))
+      to = others.min_by(at => ((at - from).abs(), at)) else return :stuck(cuts_made)
+      stacks[to].push(plate)
+      lifts.push(Lift { plate, from, to: :stack(to) })
+    }
+
+    lifts.push(Lift { plate: wanted, from, to: :cutter })
+  }
+
+  :finished(lifts)
+}
