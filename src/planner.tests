@@ -1,5 +1,5 @@
 import ./exhaustive { fewest_lifts }
-import ./samples { in_letters, lettered_job, shop_job, tiny_job }
+import ./samples { in_letters, lettered_job, mixed_job, shop_job, tiny_job }
 
 const steps = 20_000_000
 
@@ -37,6 +37,22 @@ test "over a week of a shop's jobs, the extra lifts are at least halved" {
   }
 
   expect 2 * new_extra <= old_extra
+}
+
+// The search may miss a plan, so these yards are fixed and not drawn anew. In several of them the
+// rule of thumb is stuck too, so that only the beam search can find a way.
+test "in a shop's yard of mixed sizes, it finds a short plan where the old module is stuck" {
+  var times_stuck = 0
+  for day in 0..18 {
+    (job, known_lifts) = mixed_job(u32(day))
+    expect Plan.checked(job, known_lifts) is not none
+
+    comparison = compare(job, 2_000_000)
+    expect 2 * comparison.plan.lifts.size <= 3 * comparison.lower_limit
+    if comparison.old_plan is :stuck(_) { times_stuck += 1 }
+  }
+
+  expect times_stuck == 17
 }
 
 test "the old plan is kept if the search finds a longer one, or none" {

@@ -79,3 +79,48 @@ pub fn shop_job(seed: u32) -> Job {
   cuts = rng.sample(stacks.flat_map(stack => stack), 50)
   Job { limits: Limits { height: 320, overhang: 500 }, stacks, cuts }
 }
+
+// Makes a yard of 12 stacks and up to 180 plates, from 2500 x 1250 to 12000 x 2500, with 50 to be
+// cut. Many such yards may have no plan, so this works backward from the final stacks, and returns
+// the long plan that made the yard too.
+pub fn mixed_job(seed: u32) -> (Job, List<Lift>) {
+  var rng = random.new(seed)
+  limits = Limits { height: 300, overhang: 500 }
+  kinds = List.filled_by(60, kind => Plate {
+    kind,
+    length: rng.between(2500, 12_000),
+    width: rng.between(1250, 2500),
+    thickness: rng.between(6, 20),
+  })
+
+  var stacks = List.filled(12, List<Plate>()), cuts = List<Plate>(), lifts = List<Lift>()
+  spares = List.filled_by(130, _ => kinds[rng.below(kinds.size)])
+  for plate in spares.sorted_by(plate => -plate.length * plate.width) {
+    if stack_for(plate, stacks, limits, edit rng) is some(at) { stacks[at].push(plate) }
+  }
+
+  while cuts.size < 50 {
+    wanted = kinds[rng.below(kinds.size)]
+    if stack_for(wanted, stacks, limits, edit rng) is some(from) {
+      stacks[from].push(wanted)
+      cuts.push(wanted)
+      lifts.push(Lift { plate: wanted, from, to: :cutter })
+    }
+
+    for _ in 0..50 {
+      to = rng.below(stacks.size)
+      plate = stacks[to].pop() else continue
+      from = stack_for(plate, stacks, limits, edit rng) else panic("it can go back where it was")
+      stacks[from].push(plate)
+      if from != to { lifts.push(Lift { plate, from, to: :stack(to) }) }
+    }
+  }
+
+  (Job { limits, stacks, cuts: cuts.reversed() }, lifts.reversed())
+}
+
+// Draws one of the stacks that can take the plate.
+fn stack_for(plate: Plate, stacks: [List<Plate>], limits: Limits, edit rng: random.Rng) -> Size? {
+  places = List.filled_by(stacks.size, at => Size(at))
+  rng.choice(places.filter(at => limits.allow(plate, stacks[at])))
+}

@@ -5,6 +5,10 @@ import random
 import subprocess
 
 OVERHANG = 500
+STOCK_SIZES = [
+    (2500, 1250), (3000, 1500), (4000, 2000), (6000, 2000),
+    (6000, 2500), (8000, 2000), (10000, 2500), (12000, 2500),
+]
 
 
 def make_job(stack_count, depth, kind_count, cut_count):
@@ -16,6 +20,18 @@ def make_job(stack_count, depth, kind_count, cut_count):
     stacks = {f"s{at}": rng.choices(list(sizes), k=depth) for at in range(stack_count)}
     cuts = rng.sample([plate for stack in stacks.values() for plate in stack], cut_count)
     return 20 * depth, sizes, stacks, cuts
+
+
+def make_mixed_job(seed):
+    """Makes a shop's yard of stock sizes, with the longest at the bottom and no empty place."""
+    rng = random.Random(seed)
+    sizes = {f"p{kind}": (*rng.choice(STOCK_SIZES), rng.randint(6, 20)) for kind in range(60)}
+    stacks = {
+        f"s{at}": sorted(rng.choices(list(sizes), k=15), key=sizes.get, reverse=True)
+        for at in range(12)
+    }
+    cuts = rng.sample([plate for stack in stacks.values() for plate in stack], 50)
+    return 330, sizes, stacks, cuts
 
 
 def stack_lines(stacks):
@@ -62,7 +78,7 @@ def old_count(height, sizes, stacks, cuts):
     return str(lifts)
 
 
-def check(height, sizes, stacks, cuts):
+def check(height, sizes, stacks, cuts, is_old_stuck=False):
     expected_old = old_count(height, sizes, stacks, cuts)
     output = run(height, sizes, stacks, cuts)
     lifts, final_stacks, counts = (part.splitlines()[1:] for part in output.split("\n\n"))
@@ -81,12 +97,15 @@ def check(height, sizes, stacks, cuts):
     assert delivered == cuts
     assert final_stacks == stack_lines(stacks)
     assert counts[0] == f"old module:  {expected_old}", (counts, expected_old)
-    old, new, limit = (int(line.split(":")[1].split(",")[0]) for line in counts)
-    assert len(cuts) < limit <= new == len(lifts) < old, counts
+    new, limit = (int(line.split(":")[1].split(",")[0]) for line in counts[1:])
+    assert len(cuts) < limit <= new == len(lifts), counts
+    assert expected_old.startswith("stuck") if is_old_stuck else new < int(expected_old), counts
 
 
 check(*make_job(stack_count=20, depth=25, kind_count=100, cut_count=80))
 check(*make_job(stack_count=1000, depth=100, kind_count=10_000, cut_count=10_000))
+for seed in range(6):
+    check(*make_mixed_job(seed), is_old_stuck=True)
 
 job = make_job(stack_count=10, depth=12, kind_count=40, cut_count=50)
 assert run(*job) == run(*job), "the same job got two different plans"
