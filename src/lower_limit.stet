@@ -169,7 +169,8 @@ fn price_round(job: Job, horizon: Horizon, prices: [Int]) -> (Int, List<Int>) {
 
 // More steps can give a tighter limit.
 pub fn lifts_needed(job: Job, steps: Int) -> Int {
-  claim no_plan_beats(job, result)
+  // That the limit is usually well above the number of cuts is only tested.
+  claim no_plan_beats(job, result) and result >= job.cuts.size
 
   horizon = Horizon.new(job, steps / min_rounds)
   rounds = (steps / horizon.steps_per_round).clamp(min_rounds, max_rounds)

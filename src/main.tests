@@ -101,6 +101,13 @@ test "an empty cutting list leaves the yard as it is" with scenarios {
   })
 }
 
+test "a job with no stacks has an empty plan" with scenarios {
+  with_tool(() => {
+    expect run_command("", input: "height: 1\noverhang: 0").stdout
+      .ends_with("old module:  0\nnew plan:    0, the fewest possible\nlower limit: 0\n")
+  })
+}
+
 test "a plan that fails a check exits with 4, and isn't printed" with scenarios {
   with_tool(() => {
     OldModule.accepts.answer_next(false)

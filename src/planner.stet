@@ -52,6 +52,9 @@ pub fn compare(job: Job, steps: Int) -> Comparison {
     OldModule.accepts(job: job, lifts: result.plan.lifts) returned true
   }
 
+  // It never gives up on a job that the old module can finish.
+  claim if fails NoPlan { OldModule.plan(job: job) returned :stuck(_) }
+
   old_plan = OldModule.plan(job)
   limit = lower_limit.lifts_needed(job, steps / 10)
   plan = shorter_plan(job, old_plan, search.shortest(job, limit, steps))
