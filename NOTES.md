@@ -2,7 +2,7 @@
 
 ## Open questions for the owner
 - **The old C module wasn't supplied.** legacy/ stands in for it, written from SPEC.md's description. Does the real one choose among identical plates as this one does, by taking the one with the fewest plates on it? If not, the old count will differ.
-- **What is overhang measured against?** Here it's every plate lower in the stack, and not only the one directly beneath, so a stack can't widen step by step. It's the whole difference in length or in width, and not half of it at each edge. Both are the stricter reading.
+- **What is overhang measured against?** Here it's every plate lower in the stack, and not only the one directly beneath, so a stack can't widen step by step. It's the whole difference in length or in width, and not half of it at each edge. Both are the stricter reading. It matters most where plates of very different sizes are piled in no order, since few stacks can then take a large plate, and often no plan is found.
 - **Is height a thickness or a number of plates?** Here it's the total thickness, with one limit for the whole yard.
 - **May a stack start out beyond a limit?** Here it may, since the file says what's in the yard and not what should be. The limits apply to each plate that the crane sets down.
 
