@@ -1,4 +1,5 @@
 import ./exhaustive { fewest_lifts }
+import ./job_file
 import ./samples { in_letters, lettered_job, mixed_job, shop_job, tiny_job }
 
 const steps = 20_000_000
@@ -77,4 +78,39 @@ test "a mistake by either planner, or a refusal by the old check, gives no plan"
 
   OldModule.accepts.answer_next(false)
   expect compare(job, steps) fails Bug.refused_by_old_module
+}
+
+const cramped_yard = """
+  height: 330
+  overhang: 500
+  plate A: 10936 x 1757 x 9
+  plate B: 10076 x 1436 x 11
+  plate C: 6004 x 1707 x 19
+  plate D: 6615 x 1907 x 11
+  plate E: 5137 x 1473 x 17
+  plate F: 7690 x 1862 x 8
+  plate G: 7122 x 1836 x 10
+  plate H: 6064 x 1640 x 14
+  plate I: 10836 x 1486 x 12
+  plate J: 5920 x 1659 x 17
+  plate K: 2983 x 1444 x 6
+  plate L: 9856 x 2036 x 12
+  plate M: 9648 x 2036 x 19
+  plate N: 11416 x 2028 x 7
+  plate O: 2566 x 1311 x 12
+  plate P: 8364 x 1842 x 17
+  stack 1: G E M N K P I L N
+  stack 2: I I M I L B K H H
+  stack 3: K K J E C A K H D
+  stack 4: H E N B E O C O A
+  stack 5: D G E L K H P G E
+  stack 6: L F M A N F P F K
+  stack 7: O J A O O M H K A
+  stack 8: A J C M J O E J E
+  cut: L E I J E G
+  """
+
+test "in a cramped yard, no plate is set down only to be picked straight up again" {
+  lifts = compare(job_file.parse(cramped_yard).job, 100_000_000).plan.lifts
+  for step in 1..lifts.size { expect lifts[step - 1].to != :stack(lifts[step].from) }
 }
