@@ -80,6 +80,25 @@ pub fn shop_job(seed: u32) -> Job {
   Job { limits: Limits { height: 320, overhang: 500 }, stacks, cuts }
 }
 
+// Makes a yard of up to 8 stacks, with mixed sizes piled in no order. Few stacks can take a large
+// plate, so the rule of thumb is often stuck, and there may be no plan.
+pub fn jumbled_job(seed: u32) -> Job {
+  var rng = random.new(seed)
+  kinds = List.filled_by(rng.between(8, 20), kind => Plate {
+    kind,
+    length: rng.between(1, 4),
+    width: rng.between(1, 3),
+    thickness: rng.between(1, 3),
+  })
+
+  stacks = List.filled_by(rng.between(4, 8), _ => {
+    List.filled_by(rng.between(3, 8), _ => kinds[rng.below(kinds.size)])
+  })
+
+  limits = Limits { height: rng.between(14, 24), overhang: rng.between(1, 2) }
+  Job { limits, stacks, cuts: rng.sample(stacks.flat_map(stack => stack), 12) }
+}
+
 // Makes a yard of 12 stacks and up to 180 plates, from 2500 x 1250 to 12000 x 2500, with 50 to be
 // cut. Many such yards may have no plan, so this works backward from the final stacks, and returns
 // the long plan that made the yard too.

@@ -1,6 +1,6 @@
 import ./exhaustive { fewest_lifts }
 import ./plan { Plan }
-import ./samples { in_letters, lettered_job, tiny_job }
+import ./samples { in_letters, jumbled_job, lettered_job, tiny_job }
 
 fn lifts_for(job: Job, steps: Int = 1_000_000) -> Text {
   in_letters(shortest(job, lower_limit: 0, steps) else return "none")
@@ -26,4 +26,49 @@ test "in a tiny yard it finds a shortest plan, whenever there's one" (seed: u32)
   found = shortest(job, lower_limit: 0, 20_000_000)
   expect found?.size == fewest_lifts(job)
   if found is some(lifts) { expect Plan.checked(job, lifts) is not none }
+}
+
+// Gives every plate a kind of its own, so that each can be followed through the plan.
+fn with_plates_told_apart(plan: Plan) -> Plan {
+  var job = Job { ..plan.job, cuts: [] }, count = 0
+  for edit stack in job.stacks {
+    for edit plate in stack {
+      plate.kind = count
+      count += 1
+    }
+  }
+
+  var stacks = copy job.stacks, lifts = List<Lift>()
+  for lift in plan.lifts {
+    plate = stacks[lift.from].pop() else panic("the plan has been checked")
+    if lift.to is :stack(to) { stacks[to].push(plate) } else { job.cuts.push(plate) }
+    lifts.push(Lift { ..lift, plate })
+  }
+
+  Plan.checked(job, lifts) else panic("these are the same moves")
+}
+
+// Returns the lists of lifts, legal or not, in which the plate doesn't stop where `step` puts it.
+fn without_stop(lifts: [Lift], step: Size) -> List<List<Lift>> {
+  if lifts[step].to is :cutter { return [] }
+  (before, rest) = (lifts[..step], lifts[step + 1..])
+  next = rest.find_where(lift => lift.plate == lifts[step].plate) else return [before + rest]
+  (between, after) = (rest[..next], rest[next + 1..])
+  direct = Lift { ..lifts[step], to: rest[next].to }
+  if direct.to == :stack(direct.from) { return [before + between + after] }
+  if direct.to is :cutter { return [before + between + [direct] + after] }
+  [before + between + [direct] + after, before + [direct] + between + after]
+}
+
+test "no plate makes a stop that the plan could do without" (seed: u32) {
+  job = jumbled_job(seed)
+  for few_steps in [0, 200_000] {
+    lifts = shortest(job, lower_limit: 0, few_steps) else continue
+    plan = with_plates_told_apart(Plan.checked(job, lifts) else panic("the plan breaks a rule"))
+    for step in 0..plan.lifts.size {
+      for shorter in without_stop(plan.lifts, step) {
+        expect Plan.checked(plan.job, shorter) is none
+      }
+    }
+  }
 }
