@@ -6,6 +6,7 @@
 import random
 import ./dig { Choice, Dig }
 import ./reservations
+import ./shortcuts
 import ./yard { Job, Lift }
 
 // How a dig ends under the rule of thumb. Lower is better, so getting stuck later beats sooner.
@@ -36,7 +37,11 @@ fn Search.judge(edit self, take dig: Dig) -> Outcome {
   earlier_lifts = dig.lifts.size
   dig.finish()
   @steps_left -= (dig.lifts.size - earlier_lifts) * (2 * @job.stacks.size + 20)
-  if dig.cuts_left() == 0 and @could_improve(dig) { @best = dig.lifts }
+  if dig.cuts_left() == 0 and @could_improve(dig) {
+    @best = shortcuts.shortened(@job, dig.lifts)
+    @steps_left -= 200 * dig.lifts.size
+  }
+
   Outcome { cuts_left: dig.cuts_left(), lifts: dig.lifts.size }
 }
 

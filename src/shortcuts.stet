@@ -1,0 +1,119 @@
+// Takes the needless stops out of a plan.
+//
+// Where the rule of thumb is stuck, the search wanders until it finds a way on, and its plan has
+// every turn that it took. A plate needn't stop on a stack if it could spend that time on the one
+// that it came from, or on the one that it goes to next.
+import ./yard { Job, Lift, Limits, Plate }
+
+// A plan that's being shortened, from its first step to its last.
+type Sweep {
+  limits: Limits,
+  lifts: List<Lift?>,        // none where a lift has been taken out
+  next_lifts: List<Size?>,   // for each step, the one that next lifts the same plate
+  visits: List<List<Size>>,  // for each stack, in order, the steps that may touch it
+  heights: List<Int>,        // for each stack, at the step that the sweep has reached
+}
+
+fn Sweep.new(job: Job, lifts: [Lift]) -> Sweep {
+  var next_lifts = List<Size?>.filled(lifts.size, none)
+  var visits = job.stacks.map(_ => List<Size>()), arrivals = job.stacks.map(_ => List<Size>())
+  for step, lift in lifts {
+    if arrivals[lift.from].pop() is some(arrival) { next_lifts[arrival] = step }
+    visits[lift.from].push(step)
+    if lift.to is :stack(to) {
+      arrivals[to].push(step)
+      visits[to].push(step)
+    }
+  }
+
+  heights = job.stacks.map(stack => stack.sum(plate => plate.thickness))
+  Sweep { limits: job.limits, lifts: lifts.map(lift => some(lift)), next_lifts, visits, heights }
+}
+
+// Returns how many of the stack's visits are no later than `step`.
+fn Sweep.visits_by(self, at: Size, step: Size) -> Size {
+  @visits[at].partition_point(visit => visit <= step)
+}
+
+fn Sweep.lift_at(self, step: Size) -> Lift {
+  @lifts[step] else panic("a plate's next lift is still in the plan")
+}
+
+// Returns whether the plate could lie on this stack from `step` until it has to go somewhere else,
+// without getting in the way of any lift.
+fn Sweep.could_hold(self, at: Size, plate: Plate, step: Size) -> Bool {
+  next = @next_lifts[step]
+  departure = if next is some(onward) and @lift_at(onward).to == :stack(at) {
+    @next_lifts[onward]
+  } else {
+    next
+  }
+
+  var height = @heights[at] + plate.thickness, plates_on_it = 0
+  for visit in @visits[at][@visits_by(at, step)..] {
+    if departure is some(end) and visit >= end { break }
+    if visit == next { continue }
+    lift = @lifts[visit] else continue
+    if lift.from == at {
+      if plates_on_it == 0 { return false }
+      plates_on_it -= 1
+      height -= lift.plate.thickness
+    } else if lift.to == :stack(at) {
+      plates_on_it += 1
+      height += lift.plate.thickness
+      if height > @limits.height or not @limits.allow(lift.plate, [plate]) { return false }
+    }
+  }
+
+  plates_on_it == 0 or departure is none
+}
+
+// Takes out the lift at `step`, so that the plate's next lift starts where this one did.
+fn Sweep.leave_in_place(edit self, step: Size, from: Size) {
+  @lifts[step] = none
+  next = @next_lifts[step] else return
+  onward = @lift_at(next)
+  if onward.to == :stack(from) {
+    @lifts[next] = none
+  } else {
+    @lifts[next] = Lift { ..onward, from }
+    @visits[from].insert(@visits_by(from, next), next)
+  }
+}
+
+// Makes the lift at `step`, or a shortcut in its place.
+fn Sweep.advance(edit self, step: Size) {
+  var lift = @lifts[step] else return
+  @heights[lift.from] -= lift.plate.thickness
+  while lift.to is :stack(_) {
+    if @could_hold(lift.from, lift.plate, step) {
+      @leave_in_place(step, lift.from)
+      @heights[lift.from] += lift.plate.thickness
+      return
+    }
+
+    next = @next_lifts[step] else break
+    onward = @lift_at(next)
+    :stack(to) = onward.to else break
+    if not @could_hold(to, lift.plate, step) { break }
+    lift.to = onward.to
+    @lifts[step] = lift
+    @lifts[next] = none
+    @next_lifts[step] = @next_lifts[next]
+  }
+
+  if lift.to is :stack(to) { @heights[to] += lift.plate.thickness }
+}
+
+// Returns the legal plan `lifts` without its needless stops.
+pub fn shortened(job: Job, lifts: [Lift]) -> List<Lift> {
+  // Taking out one stop can make an earlier one needless.
+  var kept = copy lifts
+  loop {
+    var sweep = Sweep.new(job, kept)
+    for step in 0..kept.size { sweep.advance(step) }
+    fewer = sweep.lifts.filter_map(lift => lift)
+    if fewer.size >= kept.size { return kept }
+    kept = fewer
+  }
+}

@@ -1,0 +1,63 @@
+import random
+import ./plan { Plan }
+import ./samples { in_letters, jumbled_job, lettered_job }
+
+// `moves` are pairs of stacks, as in "01 1c", where c is the cutter.
+fn without_stops(stacks: Str, cuts: Str, moves: Str, height: Int = 9) -> Text {
+  job = lettered_job(stacks, cuts, height)
+  var yard = copy job.stacks, lifts = List<Lift>()
+  for move in moves.words() {
+    from = Int(move[0] - '0')
+    plate = yard[from].pop() else panic("{move} starts at an empty stack")
+    lifts.push(Lift {
+      plate,
+      from,
+      to: if move[1] == 'c' { :cutter } else { :stack(move[1] - '0') },
+    })
+
+    if move[1] != 'c' { yard[move[1] - '0'].push(plate) }
+  }
+
+  expect Plan.checked(job, lifts) is not none
+  in_letters(shortened(job, lifts))
+}
+
+test "a plate stays where it is if nothing needs it to move" {
+  expect without_stops("A|B|", "A", each("12 0c", "12 21 0c", "02 2c")) == "A:0>cut"
+}
+
+test "a plate goes straight to its next place" {
+  expect without_stops("AB|C|", "AC", "01 0c 12 1c") == "B:0>2 A:0>cut C:1>cut"
+}
+
+test "a plate still makes way for one that's too large to lie on it" {
+  expect without_stops("AB|c|D", "A", "12 01 0c") == "c:1>2 B:0>1 A:0>cut"
+}
+
+test "a plate still makes way if the stack would be too high with it" {
+  expect without_stops("AB|CC|D", "A", "12 01 0c", height: 2) == "C:1>2 B:0>1 A:0>cut"
+}
+
+test "any legal plan is still legal without its stops" (seed: u32) {
+  job = jumbled_job(seed)
+  var rng = random.new(seed), stacks = copy job.stacks
+  var lifts = List<Lift>(), cuts = List<Plate>()
+  for _ in 0..400 {
+    (from, to) = (rng.below(stacks.size), rng.below(stacks.size))
+    plate = stacks[from].last() else continue
+    if rng.below(20) == 0 {
+      cuts.push(plate)
+      lifts.push(Lift { plate, from, to: :cutter })
+    } else if to != from and job.limits.allow(plate, stacks[to]) {
+      stacks[to].push(plate)
+      lifts.push(Lift { plate, from, to: :stack(to) })
+    } else {
+      continue
+    }
+
+    _ = stacks[from].pop()
+  }
+
+  wandered = Job { ..job, cuts }
+  expect Plan.checked(wandered, shortened(wandered, lifts)) is not none
+}
