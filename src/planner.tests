@@ -114,3 +114,45 @@ test "in a cramped yard, no plate is set down only to be picked straight up agai
   lifts = compare(job_file.parse(cramped_yard).job, 100_000_000).plan.lifts
   for step in 1..lifts.size { expect lifts[step - 1].to != :stack(lifts[step].from) }
 }
+
+const awkward_yard = """
+  height: 330
+  overhang: 500
+  plate A: 4445 x 1642 x 19
+  plate B: 4954 x 2103 x 7
+  plate C: 9645 x 1376 x 11
+  plate D: 9189 x 1277 x 19
+  plate E: 7147 x 1779 x 10
+  plate F: 4867 x 2399 x 6
+  plate G: 11462 x 1426 x 7
+  plate H: 3410 x 1741 x 10
+  plate I: 8562 x 2225 x 6
+  plate J: 9620 x 2176 x 18
+  plate K: 10444 x 1436 x 11
+  plate L: 11717 x 2062 x 12
+  plate M: 5394 x 1689 x 16
+  plate N: 6387 x 1565 x 11
+  plate O: 3701 x 1306 x 15
+  plate P: 10647 x 2464 x 8
+  plate Q: 5871 x 2079 x 18
+  plate R: 7478 x 2229 x 18
+  plate S: 4194 x 2152 x 13
+  plate T: 7029 x 1274 x 15
+  stack 1: P M I J S P K E I
+  stack 2: O Q M M P O C B D
+  stack 3: N P I M Q O H K F
+  stack 4: B H J S K A C L A
+  stack 5: O K T N K K H M O
+  stack 6: B L C S F G O Q G
+  stack 7: J A F R E L P A H
+  stack 8: H Q Q I A J C O C
+  stack 9:
+  stack 10:
+  cut: Q M P O A C S N M Q C K
+  """
+
+test "a yard that has a plan at effort 1 still has one at effort 2" {
+  job = job_file.parse(awkward_yard).job
+  at_first = compare(job, 100_000_000).plan.lifts.size
+  expect compare(job, 200_000_000).plan.lifts.size <= at_first
+}
