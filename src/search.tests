@@ -72,3 +72,12 @@ test "no plate makes a stop that the plan could do without" (seed: u32) {
     }
   }
 }
+
+test "more steps never give a longer plan, or lose one" (seed: u32) {
+  job = jumbled_job(seed)
+  counts = [0, 30_000, 100_000, 300_000, 1_000_000].map(steps => {
+    shortest(job, lower_limit: 0, steps)?.size else Int.max_value()
+  })
+
+  expect counts.reversed().is_sorted()
+}
