@@ -9,6 +9,9 @@ import ./reservations
 import ./shortcuts
 import ./yard { Job, Lift }
 
+const max_width = 32_768                // A pass holds this many copies of the yard at once.
+const max_reserving_steps = 60_000_000  // for the first pass, and twice as many for each after it
+
 // How a dig ends under the rule of thumb. Lower is better, so getting stuck later beats sooner.
 data Outcome { cuts_left: Int, lifts: Int }
 Outcome is Ordered
@@ -87,16 +90,18 @@ fn Search.pass(edit self, start: Dig, width: Size) -> Bool {
 }
 
 // Returns the shortest plan that it finds in about `steps`, and stops early at `lower_limit` lifts.
+// The steps only say when to stop, so more of them never give a worse plan.
 pub fn shortest(job: Job, lower_limit: Int, steps: Int) -> List<Lift>? {
   plate_count = job.stacks.sum(stack => stack.size)
   var search = Search { job, plate_count, lower_limit, steps_left: steps }, rng = random.new(0)
+  reserving_steps = min(100 * job.cuts.size * plate_count, max_reserving_steps)
   var width = 1
   loop {
     // Equally good reservations can lead to very different plans, so each pass draws its own.
-    start = Dig.new(job, try reservations.choose(job, steps / 16, edit rng))
-    search.steps_left -= steps / 16
+    start = Dig.new(job, try reservations.choose(job, width * reserving_steps, edit rng))
+    search.steps_left -= width * reserving_steps
     _ = search.judge(start)
-    if search.pass(start, width) or search.is_over() { return search.best }
+    if search.pass(start, width) or search.is_over() or width == max_width { return search.best }
     width *= 2
   }
 }
