@@ -42,6 +42,11 @@ test "a line that can't be understood is refused with its number" {
   expect parse("\n{line}") fails Mistake { line: 2, problem: :unknown_line }
 }
 
+test "a comment doesn't swallow the line after a lone carriage return" {
+  text = "height: 9\noverhang: 0\nplate A: 1x1x1\nstack 1: A A\ncut: A # rush\rcut: A\n"
+  expect parse(text) fails Mistake { line: 5, problem: _ }
+}
+
 test "a distance is never rounded or cut down to fit" {
   distance = each("", "tall", "-1", "0.0001", "1000000.001", "99999999999999999999")
   expect mistake_in("height: {distance}")
