@@ -104,6 +104,19 @@ test "any job is read back as it was written, however the file is laid out" (see
   expect parse(written(named, seed)) == named
 }
 
+// These are all of the characters at which Unicode says that a line must break.
+test "whatever ends a line, the job is read whole or refused" (seed: u32) {
+  named = with_names(tiny_job(seed), seed)
+  var rng = random.new(seed)
+  lines = written(named, seed).lines().map(line => "{line}")
+  at = rng.between(1, lines.size - 1)
+  for ending in "\n\r\x0b\x0c\u{85}\u{2028}\u{2029}".chars {
+    text = "{lines[..at].join("\n")}{ending}{lines[at..].join("\n")}"
+    read = parse(text) catch _ { continue }
+    expect read == named
+  }
+}
+
 test "a job is refused for a shortage only if the yard has too few" (seed: u32) {
   job = tiny_job(seed)
   plates = job.stacks.flat_map(stack => stack)
