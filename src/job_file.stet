@@ -11,6 +11,7 @@ pub data Mistake { line: Int?, problem: Problem }
 
 pub type Problem =
   | unknown_line
+  | odd_line_ending
   | bad_distance(Text)
   | bad_size
   | bad_name(Text)
@@ -29,6 +30,7 @@ pub Mistake is Shown {
 fn describe(problem: Problem) -> Text {
   match problem {
     :unknown_line => "expected 'height:', 'overhang:', 'plate NAME:', 'stack NAME:' or 'cut:'"
+    :odd_line_ending => "this comment runs into another line; end each line with LF or CR LF"
     :bad_distance(text) => "'{text}' isn't 0 to 1000000 millimeters, with at most 3 decimals"
     :bad_size => "expected LENGTH x WIDTH x THICKNESS, each above 0"
     :bad_name(name) => "'{name}' can't be used as a name"
@@ -66,6 +68,13 @@ fn check_name(name: Str) {
   if name == "cutter" or name.char_list().any(char => char.is_unsafe_to_print()) {
     fail Problem.bad_name(name)
   }
+}
+
+// An editor may start a new line at any of these, so what follows wouldn't look like a comment.
+const odd_line_endings = "\r\x0b\x0c\u{85}\u{2028}\u{2029}"
+
+fn hides_a_line(comment: Str) -> Bool {
+  comment.trim_end().char_list().any(char => odd_line_endings.char_list().has(char))
 }
 
 // What the lines so far have said.
@@ -177,7 +186,8 @@ pub fn parse(text: Str) -> NamedJob {
   for index, line in text.lines() {
     invariant draft.lines == statements(text.lines()[..index])
 
-    (content, _) = line.cut('#')
+    (content, comment) = line.cut('#')
+    if hides_a_line(comment else "") { fail Mistake { line: index + 1, problem: :odd_line_ending } }
     if content.is_blank() { continue }
     draft.add(content) catch problem { fail Mistake { line: index + 1, problem } }
   }

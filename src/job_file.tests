@@ -44,8 +44,11 @@ test "a line that can't be understood is refused with its number" {
 
 test "a comment doesn't swallow the line after a lone carriage return" {
   text = "height: 9\noverhang: 0\nplate A: 1x1x1\nstack 1: A A\ncut: A # rush\rcut: A\n"
-  expect parse(text) fails Mistake { line: 5, problem: _ }
+  expect mistake_in(text)
+    == "line 5: this comment runs into another line; end each line with LF or CR LF"
 }
+
+expect mistake_in("height: 9 # with a spare return\r\r\noverhang: 0") == "none"
 
 test "a distance is never rounded or cut down to fit" {
   distance = each("", "tall", "-1", "0.0001", "1000000.001", "99999999999999999999")
