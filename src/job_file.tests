@@ -75,6 +75,11 @@ expect mistake_in("stack cutter:") == "line 1: 'cutter' can't be used as a name"
 expect parse("plate \x1b[2J: 1x1x1") fails Mistake { line: 1, problem: :bad_name(_) }
 expect mistake_in("{sample}\ncut: A") == "the cutting list needs more of A than the 2 in the yard"
 
+test "a stack can't pass for the cutter by a character that doesn't show" {
+  unseen = each("\u{200b}", "\u{a0}", "\u{ad}", "\u{3164}", "\u{fe0f}")
+  expect parse("stack cutter{unseen}:") fails Mistake { line: 1, problem: _ }
+}
+
 test "a damaged file is read or refused, without a panic" (position: u16, new_byte: u8?) {
   var bytes = copy sample.bytes
   at = Int(position) % bytes.size
