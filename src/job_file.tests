@@ -154,3 +154,15 @@ test "every character that a name may have is printed as it is" {
 
   expect unicode.format_table([["{name}", "end"]], []) == "{name}  end\n"
 }
+
+test "every character that a name may have can be seen" {
+  for code in 0..=0x10ffff {
+    char = Char.of(u32(code)) else continue
+    named = parse("height: 1\noverhang: 0\nstack A{char}B:") catch _ { continue }
+    expect unicode.words(named.stack_names[0]) == ["A{char}B"]
+
+    // An accent, or a Korean vowel, has no column of its own but changes the letter before it.
+    joins_a_letter = unicode.category(char).label.starts_with("M") or unicode.is_letter(char)
+    expect unicode.char_width(char) > 0 or joins_a_letter
+  }
+}
