@@ -1,4 +1,5 @@
 // Reads the text that describes a job. README.md has the format.
+import unicode
 import ./yard { Job, Limits, Microns, Plate }
 
 part proofs/job_file
@@ -15,6 +16,7 @@ pub type Problem =
   | bad_distance(Text)
   | bad_size
   | bad_name(Text)
+  | invisible_in_name(Char)
   | repeated(what: Text)
   | missing_limit(Text)
   | unknown_plate(Text)
@@ -34,6 +36,8 @@ fn describe(problem: Problem) -> Text {
     :bad_distance(text) => "'{text}' isn't 0 to 1000000 millimeters, with at most 3 decimals"
     :bad_size => "expected LENGTH x WIDTH x THICKNESS, each above 0"
     :bad_name(name) => "'{name}' can't be used as a name"
+    :invisible_in_name(char) =>
+      "a name has the invisible character U+{u32(char).hex(4).upper_ascii()}"
     :repeated(what) => "{what} is given twice"
     :missing_limit(name) => "there's no '{name}:' line"
     :unknown_plate(name) => "no earlier line describes plate {name}"
@@ -67,6 +71,12 @@ fn parse_plate(kind: Size, text: Str) -> Plate {
 fn check_name(name: Str) {
   if name == "cutter" or name.char_list().any(char => char.is_unsafe_to_print()) {
     fail Problem.bad_name(name)
+  }
+
+  for char in name.chars {
+    if not unicode.is_printable(char) or unicode.is_default_ignorable(char) {
+      fail Problem.invisible_in_name(char)
+    }
   }
 }
 

@@ -77,8 +77,10 @@ expect mistake_in("{sample}\ncut: A") == "the cutting list needs more of A than 
 
 test "a stack can't pass for the cutter by a character that doesn't show" {
   unseen = each("\u{200b}", "\u{a0}", "\u{ad}", "\u{3164}", "\u{fe0f}")
-  expect parse("stack cutter{unseen}:") fails Mistake { line: 1, problem: _ }
+  expect parse("stack cutter{unseen}:") fails Mistake { line: 1, problem: :invisible_in_name(_) }
 }
+
+expect mistake_in("plate A\u{a0}: 1x1x1") == "line 1: a name has the invisible character U+00A0"
 
 test "a damaged file is read or refused, without a panic" (position: u16, new_byte: u8?) {
   var bytes = copy sample.bytes
