@@ -69,6 +69,8 @@ fn parse_plate(kind: Size, text: Str) -> Plate {
 
 // Names are printed in the plan, where nothing may pass for the cutter or garble the screen.
 fn check_name(name: Str) {
+  claim if succeeds { name != "cutter" }
+
   if name == "cutter" or name.char_list().any(char => char.is_unsafe_to_print()) {
     fail Problem.bad_name(name)
   }
