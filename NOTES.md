@@ -1,25 +1,28 @@
 # Notes
 
 ## Open questions for the owner
-- **The old C module wasn't supplied.** legacy/ stands in for it, written from SPEC.md's description. Does the real one choose among identical plates as this one does, by taking the one with the fewest plates on it? If not, the old count will differ.
-- **What is overhang measured against?** Here it's every plate lower in the stack, and not only the one directly beneath, so a stack can't widen step by step. It's the whole difference in length or in width, and not half of it at each edge. Both are the stricter reading. It matters most where plates of very different sizes are piled in no order, since few stacks can then take a large plate, and often no plan is found.
-- **Is height a thickness or a number of plates?** Here it's the total thickness, with one limit for the whole yard.
-- **May a stack start out beyond a limit?** Here it may, since the file says what's in the yard and not what should be. The limits apply to each plate that the crane sets down.
-- **Is it enough that a plan is usually found?** Here the search gives up when its effort is spent, and says the same as for a job that has no plan. In a jumbled yard with little room it can miss a plan that exists, even with only 36 plates. The message could tell apart the jobs in which it has tried everything, but ruling out a miss would mean a search with no bound on its time.
+None.
 
 ## Rules that must always hold
-1. The crane only ever lifts the top plate of a stack.
+1. The crane only ever lifts the top plate of a stack or a truck.
 2. No lift makes a stack too high, or leaves a plate overhanging too far.
 3. The cutter gets the plates that I asked for, in the order that I asked for them.
-4. Every other plate is still in the yard, where the final stacks say that it is.
-5. The new plan never takes more lifts than the old module's.
+4. Every other plate that was in the yard or was delivered is in the yard, where the final stacks say that it is.
+5. The new plan never takes more lifts than the old module's, with or without trucks.
 6. No plan can take fewer lifts than the lower limit.
+7. Every truck is emptied in its turn, onto the stacks. Nothing comes off it until the cuts on earlier lines are made and the earlier trucks are empty, nothing goes onto it, and no later cut is made while it waits.
 
 ## Other rules
-- A trip to the cutter counts as a lift, in both counts and in the lower limit. The crane's travel isn't counted.
+- Overhang is measured against every plate lower in the stack, as the whole difference in length or in width. Height is the total thickness, with one limit for the whole yard.
+- A stack may start out beyond a limit, and so may a truck's load. The limits apply to each plate that the crane sets down.
+- A trip to the cutter counts as a lift, in both counts and in the lower limit, and so does each plate that comes off a truck. The crane's travel isn't counted.
+- The lower limit is at least the cuts plus the delivered plates, and also counts digging that no delivery can save.
 - The crane takes one plate at a time, and never turns it. An empty place takes a plate of any length and width.
-- The new plan may move a plate that isn't in the way yet, to save a lift later or to make room.
-- The old module takes the earlier stack when two are equally near, or hold the wanted plate equally deep.
-- If no stack can take an obstruction, the old module is stuck. The report then names that cut in place of a count, and still prints the new plan.
-- The search gives up after 16 passes, so on a small yard a very high `--effort` does no more than one of a few hundred.
-- If the list can't be finished, no lifts are printed, even for its first cuts.
+- The new plan may move a plate that isn't in the way yet, to save a lift later or to make room, even while a truck waits.
+- legacy/ is the old module. It digs for the identical plate that has the fewest on it, and takes the earlier stack when two are equally near, or hold the wanted plate equally deep.
+- For the old count, each delivered plate goes on the first stack, in the job's order, that can take it.
+- If no stack can take an obstruction or a delivered plate, the old module is stuck. The report then names that cut, counting only cuts, or that truck, in place of a count, and still prints the new plan.
+- The search gives up when its effort is spent, and says the same as for a job that has no plan. It also gives up after 16 passes, so on a small yard a very high `--effort` does no more than one of a few hundred.
+- If a cut can't be made or a truck can't be emptied, no lifts are printed, even for the first cuts.
+- A job is refused if a cut needs a plate that's used up or hasn't come yet. The message names the plate, and the next truck that brings one, if any does. Of several such plates it names the one that runs out first, or, if nothing is delivered, the one that's described first.
+- A truck can't share its name with a stack or another truck, even if it's empty. The message gives the later of the two lines.
