@@ -8,7 +8,7 @@
 // A real plan is one such way for each stack, in which every price is earned exactly once. So
 // whatever the prices are, its extra lifts cost at least the prices plus the stacks' cheapest ways.
 // Adjusting the prices only makes that limit tighter.
-import ./plan { are_safe, delivered, is_legal, no_plan_beats, stack_after }
+import ./plan { are_safe, sent_to_cutter, is_legal, no_plan_beats, stack_after }
 import ./yard { Job, Lift, Plate }
 
 part proofs/lower_limit

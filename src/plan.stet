@@ -11,7 +11,7 @@ pub type Plan {
   claim are_safe(@job, @lifts)
 
   // The cutter gets the whole cutting list, in order, and nothing else.
-  claim delivered(@lifts) == @job.cuts
+  claim sent_to_cutter(@lifts) == @job.cuts
 
   // The final stacks are what the lifts leave.
   claim @final_stacks.size == @job.stacks.size
@@ -29,11 +29,11 @@ pub spec fn stack_after(job: Job, lifts: [Lift], at: Int) -> [Plate] {
   if last.to is :stack(to) and to == at { stack + [last.plate] } else { stack }
 }
 
-pub spec fn delivered(lifts: [Lift]) -> [Plate] {
+pub spec fn sent_to_cutter(lifts: [Lift]) -> [Plate] {
   claim result.size <= lifts.size
 
   last = lifts.last() else return []
-  delivered(lifts[..lifts.size - 1]) + if last.to is :cutter { [last.plate] } else { [] }
+  sent_to_cutter(lifts[..lifts.size - 1]) + if last.to is :cutter { [last.plate] } else { [] }
 }
 
 spec fn stock(stacks: [List<Plate>], plate: Plate) -> Int {
@@ -61,7 +61,7 @@ pub spec fn are_safe(job: Job, lifts: [Lift]) -> Bool {
 }
 
 pub spec fn is_legal(job: Job, lifts: [Lift]) -> Bool {
-  are_safe(job, lifts) and delivered(lifts) == job.cuts
+  are_safe(job, lifts) and sent_to_cutter(lifts) == job.cuts
 }
 
 // Every legal plan for the job takes at least `count` lifts.
@@ -78,7 +78,7 @@ pub fn Plan.checked(job: Job, lifts: [Lift]) -> Plan? {
 
   var stacks = copy job.stacks, cut = List<Plate>()
   for step, lift in lifts {
-    invariant are_safe(job, lifts[..step]) and cut == delivered(lifts[..step])
+    invariant are_safe(job, lifts[..step]) and cut == sent_to_cutter(lifts[..step])
     invariant every at, stack in stacks { stack == stack_after(job, lifts[..step], at) }
     invariant every plate: Plate {
       stock(stacks, plate) + cut.count_of(plate) == stock(job.stacks, plate)

@@ -83,18 +83,18 @@ def check(height, sizes, stacks, cuts, is_old_stuck=False):
     output = run(height, sizes, stacks, cuts)
     lifts, final_stacks, counts = (part.splitlines()[1:] for part in output.split("\n\n"))
 
-    delivered = []
+    cut = []
     for step, line in enumerate(lifts):
         number, plate, origin, _, destination = line.split()
         assert int(number) == step + 1 and stacks[origin].pop() == plate, line
         if destination == "cutter":
-            delivered.append(plate)
+            cut.append(plate)
             continue
 
         assert fits(height, sizes, plate, stacks[destination]), line
         stacks[destination].append(plate)
 
-    assert delivered == cuts
+    assert cut == cuts
     assert final_stacks == stack_lines(stacks)
     assert counts[0] == f"old module:  {expected_old}", (counts, expected_old)
     new, limit = (int(line.split(":")[1].split(",")[0]) for line in counts[1:])

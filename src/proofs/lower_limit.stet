@@ -146,12 +146,12 @@ proof fn nothing_ahead(job: Job, lifts: [Lift], count: Int, prices: [Int]) {
 // The argument at the top of this file, for a plan that has got as far as `lifts`.
 proof fn so_far(job: Job, lifts: [Lift], prices: [Int]) {
   require prices.size <= job.cuts.size
-  require are_safe(job, lifts) and delivered(lifts).is_prefix_of(job.cuts)
+  require are_safe(job, lifts) and sent_to_cutter(lifts).is_prefix_of(job.cuts)
 
   spec priced = priced_cuts(job.cuts, prices.size)
-  spec made = min(delivered(lifts).size, prices.size)
+  spec made = min(sent_to_cutter(lifts).size, prices.size)
   claim prices[..made].sum() + yard_cost(job, [], job.stacks.size, priced, prices)
-    <= (lifts.size - delivered(lifts).size) * lift_cost
+    <= (lifts.size - sent_to_cutter(lifts).size) * lift_cost
       + yard_cost(job, lifts, job.stacks.size, priced[made..], prices)
 
   if lifts.size == 0 { return }
@@ -161,7 +161,7 @@ proof fn so_far(job: Job, lifts: [Lift], prices: [Int]) {
   so_far(job, earlier, prices)
   if lift.to is :stack(to) {
     after_setting_aside(job, earlier, lift, to, job.stacks.size, priced[made..], prices)
-  } else if delivered(earlier).size < prices.size {
+  } else if sent_to_cutter(earlier).size < prices.size {
     after_cutting(job, earlier, lift, job.stacks.size, priced[made - 1..], prices)
   } else {
     nothing_ahead(job, lifts, job.stacks.size, prices)
