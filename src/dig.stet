@@ -70,7 +70,7 @@ fn Dig.pick_up(edit self, at: Size) -> Layer {
 
 fn Dig.make(edit self, move: Move) {
   layer = @pick_up(move.from)
-  @lifts.push(Lift { plate: layer.plate, from: move.from, to: move.to })
+  @lifts.push(Lift { plate: layer.plate, from: :stack(move.from), to: move.to })
   match move.to {
     :stack(to) => @set_down(to, layer.plate, layer.due)
     :cutter => {

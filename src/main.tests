@@ -151,7 +151,7 @@ fn read_lift(named: job_file.NamedJob, number: Int, line: Str) -> Lift {
   Lift {
     plate: named.job.stacks.flat_map(stack => stack).first_where(plate => plate.kind == kind)
       else panic("the yard has no {name}"),
-    from: position(named.stack_names, from),
+    from: :stack(position(named.stack_names, from)),
     to: if to == "cutter" { :cutter } else { :stack(position(named.stack_names, to)) },
   }
 }

@@ -25,10 +25,10 @@ pub fn modeled_plan(job: Job) -> OldPlan {
       others = places.filter(at => at != from and has_room(job, plate, stacks[at]))
       to = others.min_by(at => ((at - from).abs(), at)) else return :stuck(cuts_made)
       stacks[to].push(plate)
-      lifts.push(Lift { plate, from, to: :stack(to) })
+      lifts.push(Lift { plate, from: :stack(from), to: :stack(to) })
     }
 
-    lifts.push(Lift { plate: wanted, from, to: :cutter })
+    lifts.push(Lift { plate: wanted, from: :stack(from), to: :cutter })
   }
 
   :finished(lifts)

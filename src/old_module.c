@@ -22,7 +22,8 @@ static struct crane_yard yard_of(Job job) {
 
 static void record_lift(void *context, const struct crane_plate *plate, int64_t from, int64_t to) {
   LiftList *lifts = context;
-  Lift lift = {.plate = {plate->kind, plate->length, plate->width, plate->thickness}, .from = from};
+  Lift lift = {.plate = {plate->kind, plate->length, plate->width, plate->thickness}};
+  lift.from = (Origin){.kind = Origin_stack, .stack = from};
   lift.to = to == CRANE_CUTTER ? (Destination){.kind = Destination_cutter}
                                : (Destination){.kind = Destination_stack, .stack = to};
   stet_push(lifts, lift);
@@ -44,8 +45,9 @@ static bool old_module_accepts(Job job, LiftList lifts) {
   for (size_t step = 0; step < lifts.size; step++) {
     Lift lift = lifts.data[step];
     int64_t to = lift.to.kind == Destination_cutter ? CRANE_CUTTER : lift.to.stack;
-    if (!crane_check(&yard, lift.plate.kind_, lift.from, to)) return false;
-    crane_move(&yard, lift.from, to);
+    if (lift.from.kind != Origin_stack) return false;
+    if (!crane_check(&yard, lift.plate.kind_, lift.from.stack, to)) return false;
+    crane_move(&yard, lift.from.stack, to);
   }
   return true;
 }

@@ -48,7 +48,7 @@ test "its check agrees with the proved one on every single lift" (seed: u32) {
   for plate in job.stacks.flat_map(stack => stack) {
     for from in 0..=job.stacks.size {
       for to in 0..=job.stacks.size {
-        lifts = [Lift { plate, from, to: :stack(to) }]
+        lifts = [Lift { plate, from: :stack(from), to: :stack(to) }]
         expect OldModule.accepts(job, lifts) == (Plan.checked(job, lifts) is not none)
       }
     }
@@ -57,7 +57,7 @@ test "its check agrees with the proved one on every single lift" (seed: u32) {
 
 test "its check follows the yard from one lift to the next" {
   job = lettered_job("AB", "BA")
-  lifts = job.cuts.map(plate => Lift { plate, from: 0, to: :cutter })
+  lifts = job.cuts.map(plate => Lift { plate, from: :stack(0), to: :cutter })
   expect OldModule.accepts(job, lifts)
   expect not OldModule.accepts(job, lifts.reversed())
   expect not OldModule.accepts(job, lifts + lifts[1..])
@@ -69,7 +69,7 @@ test "its check agrees with the proved one after any run of legal lifts" (seed: 
   for _ in 0..40 {
     from = rng.below(stacks.size)
     plate = stacks[from].last() else continue
-    tried = lifts + [Lift { plate, from, to: :stack(rng.below(stacks.size)) }]
+    tried = lifts + [Lift { plate, from: :stack(from), to: :stack(rng.below(stacks.size)) }]
     plan = Plan.checked(job, tried)
     expect OldModule.accepts(job, tried) == (plan is not none)
     if plan is some(legal) { (stacks, lifts) = (legal.final_stacks, legal.lifts) }

@@ -1,3 +1,5 @@
+import ./yard { Truck }
+
 const small = Plate { kind: 0, length: 100, width: 50, thickness: 10 }
 const long = Plate { kind: 1, length: 120, width: 50, thickness: 10 }
 const longer = Plate { kind: 2, length: 121, width: 50, thickness: 10 }
@@ -9,8 +11,11 @@ fn job_of(take stacks: List<List<Plate>>, take cuts: List<Plate>) -> Job {
   Job { limits: Limits { height: 30, overhang: 20 }, stacks, cuts }
 }
 
-fn shift(plate: Plate, from: Size, to: Size) -> Lift { Lift { plate, from, to: :stack(to) } }
-fn cut(plate: Plate, from: Size) -> Lift { Lift { plate, from, to: :cutter } }
+fn shift(plate: Plate, from: Size, to: Size) -> Lift {
+  Lift { plate, from: :stack(from), to: :stack(to) }
+}
+
+fn cut(plate: Plate, from: Size) -> Lift { Lift { plate, from: :stack(from), to: :cutter } }
 
 fn may_set_down(plate: Plate, take stack: List<Plate>) -> Bool {
   Plan.checked(job_of([[plate], stack], []), [shift(plate, 0, 1)]) is not none
@@ -55,4 +60,52 @@ test "the cutter gets the whole list, in order, and no more" {
   expect Plan.checked(job_of(stacks, [long, small]), both) is none
   expect Plan.checked(job_of(stacks, [small]), both) is none
   expect Plan.checked(job_of(stacks, [small, long]), both[..1]) is none
+}
+
+fn unload(plate: Plate, truck: Size, to: Size) -> Lift {
+  Lift { plate, from: :truck(truck), to: :stack(to) }
+}
+
+fn with_trucks(job: Job, trucks: [(Size, List<Plate>)]) -> Job {
+  Job { ..job, trucks: trucks.map(((cuts_before, load)) => Truck { load, cuts_before }) }
+}
+
+test "a truck is emptied from the top, and its plates end up in the final stacks" {
+  job = with_trucks(job_of([[]], []), [(0, [small, long])])
+  both = [unload(long, 0, 0), unload(small, 0, 0)]
+  expect Plan.checked(job, both)?.final_stacks == [[long, small]]
+  expect Plan.checked(job, both.reversed()) is none
+  expect Plan.checked(job, both[..1]) is none
+  expect Plan.checked(job, both + both[1..]) is none
+  expect Plan.checked(job, [unload(long, 1, 0)]) is none
+}
+
+test "a truck is unloaded after the earlier cuts, and before the later ones" {
+  job = with_trucks(job_of([[small, small], []], [small, small]), [(1, [long])])
+  (cutting, unloading) = (cut(small, 0), unload(long, 0, 1))
+  expect Plan.checked(job, [cutting, unloading, cutting]) is not none
+  expect Plan.checked(job, [unloading, cutting, cutting]) is none
+  expect Plan.checked(job, [cutting, cutting, unloading]) is none
+}
+
+test "a truck waits for earlier ones, and an empty one holds nothing up" {
+  job = with_trucks(job_of([[], []], []), [(0, []), (0, [small]), (0, []), (0, [long])])
+  both = [unload(small, 1, 0), unload(long, 3, 1)]
+  expect Plan.checked(job, both) is not none
+  expect Plan.checked(job, both.reversed()) is none
+}
+
+test "a delivered plate never goes straight to the cutter" {
+  job = with_trucks(job_of([[]], [small]), [(0, [small])])
+  expect Plan.checked(job, [unload(small, 0, 0), cut(small, 0)]) is not none
+  expect Plan.checked(job, [Lift { plate: small, from: :truck(0), to: :cutter }]) is none
+}
+
+test "a delivered plate keeps the limits, and room can be made while its truck waits" {
+  for (plate, stack) in [(thick, List.filled(2, small)), (longer, List.filled(1, small))] {
+    job = with_trucks(job_of([stack, []], []), [(0, [plate, wide])])
+    expect Plan.checked(job, [unload(wide, 0, 1), unload(plate, 0, 0)]) is none
+    expect Plan.checked(job, [unload(wide, 0, 1), shift(small, 0, 1), unload(plate, 0, 0)])
+      is not none
+  }
 }

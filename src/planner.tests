@@ -61,8 +61,8 @@ test "the old plan is kept if the search finds a longer one, or none" {
   old_plan = OldModule.plan(job)
   plate = job.cuts[0]
   detour: List<Lift> = [
-    Lift { plate, from: 0, to: :stack(1) },
-    Lift { plate, from: 1, to: :cutter },
+    Lift { plate, from: :stack(0), to: :stack(1) },
+    Lift { plate, from: :stack(1), to: :cutter },
   ]
   expect shorter_plan(job, old_plan, detour).lifts == lifts_of(old_plan)
   expect shorter_plan(job, old_plan, none).lifts == lifts_of(old_plan)
@@ -70,7 +70,7 @@ test "the old plan is kept if the search finds a longer one, or none" {
 
 test "a mistake by either planner, or a refusal by the old check, gives no plan" {
   job = lettered_job("AB|", "A")
-  from_beneath: List<Lift> = [Lift { plate: job.cuts[0], from: 0, to: :cutter }]
+  from_beneath: List<Lift> = [Lift { plate: job.cuts[0], from: :stack(0), to: :cutter }]
   expect shorter_plan(job, :stuck(0), from_beneath) fails Bug.illegal_new_plan
 
   OldModule.plan.answer_next(:finished(from_beneath))
@@ -112,7 +112,9 @@ const cramped_yard = """
 
 test "in a cramped yard, no plate is set down only to be picked straight up again" {
   lifts = compare(job_file.parse(cramped_yard).job, 100_000_000).plan.lifts
-  for step in 1..lifts.size { expect lifts[step - 1].to != :stack(lifts[step].from) }
+  for step in 1..lifts.size {
+    if lifts[step - 1].to is :stack(at) { expect lifts[step].from != :stack(at) }
+  }
 }
 
 const awkward_yard = """

@@ -18,7 +18,8 @@ fn lift_rows(names: NamedJob, plan: Plan) -> List<List<Text>> {
       :cutter => "cutter"
     }
 
-    from = names.stack_names[lift.from]
+    :stack(origin) = lift.from else panic("a job file has no trucks yet")
+    from = names.stack_names[origin]
     rows.push(["{step + 1}", names.plate_names[lift.plate.kind], from, "-> {to}"])
   }
 

@@ -17,13 +17,18 @@ pub fn lettered_job(stacks: Str, cuts: Str, height: Int = 9) -> Job {
 
 fn spaced(letters: Str) -> Text { letters.char_list().map(letter => "{letter}").join(" ") }
 
-// Writes a lettered job's lifts as in "B:0>1 A:0>cut".
+// Writes a lettered job's lifts as in "B:0>1 A:0>cut", or "C:t0>1" for one from the first truck.
 pub fn in_letters(lifts: [Lift]) -> Text {
   letters = "AaBbCcDdEeFfGgHh".char_list()
   lifts
     .map(lift => {
+      from = match lift.from {
+        :stack(at) => "{at}"
+        :truck(truck) => "t{truck}"
+      }
+
       to = if lift.to is :stack(at) { "{at}" } else { "cut" }
-      "{letters[lift.plate.kind]}:{lift.from}>{to}"
+      "{letters[lift.plate.kind]}:{from}>{to}"
     })
     .join(" ")
 }
@@ -123,7 +128,7 @@ pub fn mixed_job(seed: u32) -> (Job, List<Lift>) {
     if stack_for(wanted, stacks, limits, edit rng) is some(from) {
       stacks[from].push(wanted)
       cuts.push(wanted)
-      lifts.push(Lift { plate: wanted, from, to: :cutter })
+      lifts.push(Lift { plate: wanted, from: :stack(from), to: :cutter })
     }
 
     for _ in 0..50 {
@@ -131,7 +136,9 @@ pub fn mixed_job(seed: u32) -> (Job, List<Lift>) {
       plate = stacks[to].pop() else continue
       from = stack_for(plate, stacks, limits, edit rng) else panic("it can go back where it was")
       stacks[from].push(plate)
-      if from != to { lifts.push(Lift { plate, from, to: :stack(to) }) }
+      if from != to {
+        lifts.push(Lift { plate, from: :stack(from), to: :stack(to) })
+      }
     }
   }
 

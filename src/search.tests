@@ -38,9 +38,14 @@ fn with_plates_told_apart(plan: Plan) -> Plan {
     }
   }
 
-  var stacks = copy job.stacks, lifts = List<Lift>()
+  var stacks = copy job.stacks, loads = job.trucks.map(truck => truck.load), lifts = List<Lift>()
   for lift in plan.lifts {
-    plate = stacks[lift.from].pop() else panic("the plan has been checked")
+    top = match lift.from {
+      :stack(from) => stacks[from].pop()
+      :truck(truck) => loads[truck].pop()
+    }
+
+    plate = top else panic("the plan has been checked")
     if lift.to is :stack(to) { stacks[to].push(plate) } else { job.cuts.push(plate) }
     lifts.push(Lift { ..lift, plate })
   }
@@ -55,7 +60,7 @@ fn without_stop(lifts: [Lift], step: Size) -> List<List<Lift>> {
   next = rest.find_where(lift => lift.plate == lifts[step].plate) else return [before + rest]
   (between, after) = (rest[..next], rest[next + 1..])
   direct = Lift { ..lifts[step], to: rest[next].to }
-  if direct.to == :stack(direct.from) { return [before + between + after] }
+  if direct.from is :stack(from) and direct.to == :stack(from) { return [before + between + after] }
   if direct.to is :cutter { return [before + between + [direct] + after] }
   [before + between + [direct] + after, before + [direct] + between + after]
 }

@@ -18,8 +18,11 @@ fn Sweep.new(job: Job, lifts: [Lift]) -> Sweep {
   var next_lifts = List<Size?>.filled(lifts.size, none)
   var visits = job.stacks.map(_ => List<Size>()), arrivals = job.stacks.map(_ => List<Size>())
   for step, lift in lifts {
-    if arrivals[lift.from].pop() is some(arrival) { next_lifts[arrival] = step }
-    visits[lift.from].push(step)
+    if lift.from is :stack(from) {
+      if arrivals[from].pop() is some(arrival) { next_lifts[arrival] = step }
+      visits[from].push(step)
+    }
+
     if lift.to is :stack(to) {
       arrivals[to].push(step)
       visits[to].push(step)
@@ -54,7 +57,7 @@ fn Sweep.could_hold(self, at: Size, plate: Plate, step: Size) -> Bool {
     if departure is some(end) and visit >= end { break }
     if visit == next { continue }
     lift = @lifts[visit] else continue
-    if lift.from == at {
+    if lift.from == :stack(at) {
       if plates_on_it == 0 { return false }
       plates_on_it -= 1
       height -= lift.plate.thickness
@@ -76,7 +79,7 @@ fn Sweep.leave_in_place(edit self, step: Size, from: Size) {
   if onward.to == :stack(from) {
     @lifts[next] = none
   } else {
-    @lifts[next] = Lift { ..onward, from }
+    @lifts[next] = Lift { ..onward, from: :stack(from) }
     @visits[from].insert(@visits_by(from, next), next)
   }
 }
@@ -84,11 +87,12 @@ fn Sweep.leave_in_place(edit self, step: Size, from: Size) {
 // Makes the lift at `step`, or a shortcut in its place.
 fn Sweep.advance(edit self, step: Size) {
   var lift = @lifts[step] else return
-  @heights[lift.from] -= lift.plate.thickness
+  if lift.from is :stack(from) { @heights[from] -= lift.plate.thickness }
   while lift.to is :stack(_) {
-    if @could_hold(lift.from, lift.plate, step) {
-      @leave_in_place(step, lift.from)
-      @heights[lift.from] += lift.plate.thickness
+    // A plate can't wait on its truck.
+    if lift.from is :stack(from) and @could_hold(from, lift.plate, step) {
+      @leave_in_place(step, from)
+      @heights[from] += lift.plate.thickness
       return
     }
 

@@ -11,7 +11,7 @@ fn without_stops(stacks: Str, cuts: Str, moves: Str, height: Int = 9) -> Text {
     plate = yard[from].pop() else panic("{move} starts at an empty stack")
     lifts.push(Lift {
       plate,
-      from,
+      from: :stack(from),
       to: if move[1] == 'c' { :cutter } else { :stack(move[1] - '0') },
     })
 
@@ -47,10 +47,10 @@ test "any legal plan is still legal without its stops" (seed: u32) {
     plate = stacks[from].last() else continue
     if rng.below(20) == 0 {
       cuts.push(plate)
-      lifts.push(Lift { plate, from, to: :cutter })
+      lifts.push(Lift { plate, from: :stack(from), to: :cutter })
     } else if to != from and job.limits.allow(plate, stacks[to]) {
       stacks[to].push(plate)
-      lifts.push(Lift { plate, from, to: :stack(to) })
+      lifts.push(Lift { plate, from: :stack(from), to: :stack(to) })
     } else {
       continue
     }

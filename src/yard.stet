@@ -1,4 +1,4 @@
-// The yard, the cutting list and the crane's limits.
+// The yard, the cutting list, the trucks and the crane's limits.
 
 // A length in thousandths of a millimeter, up to a kilometer.
 pub type Microns = Int where 0 <= it <= 1_000_000_000
@@ -11,11 +11,20 @@ pub data Limits {
   overhang: Microns,  // how much longer or wider a plate may be than any plate beneath it
 }
 
-// The stacks stand in a row, and each lists its plates from the ground up.
-pub data Job { limits: Limits, stacks: List<List<Plate>>, cuts: List<Plate> }
+pub data Truck {
+  load: List<Plate>,  // from the bed up
+  cuts_before: Size,  // how many cuts are made before it comes
+}
 
+// Trucks are listed in the order that they come.
+pub type Trucks = List<Truck> where it.is_sorted_by(truck => truck.cuts_before)
+
+// The stacks stand in a row, and each lists its plates from the ground up.
+pub data Job { limits: Limits, stacks: List<List<Plate>>, cuts: List<Plate>, trucks: Trucks = [] }
+
+pub type Origin = stack(Size) | truck(Size)
 pub type Destination = stack(Size) | cutter
-pub data Lift { plate: Plate, from: Size, to: Destination }
+pub data Lift { plate: Plate, from: Origin, to: Destination }
 
 // Returns whether the crane may set `plate` down on `stack`.
 pub fn Limits.allow(self, plate: Plate, stack: [Plate]) -> Bool {
@@ -29,6 +38,10 @@ pub fn Job.kind_count(self) -> Int {
   var count = 0
   for stack in @stacks {
     for plate in stack { count = max(count, plate.kind + 1) }
+  }
+
+  for truck in @trucks {
+    for plate in truck.load { count = max(count, plate.kind + 1) }
   }
 
   for plate in @cuts { count = max(count, plate.kind + 1) }

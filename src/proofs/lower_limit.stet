@@ -100,22 +100,24 @@ proof fn after_setting_aside(
   job: Job,
   lifts: [Lift],
   lift: Lift,
+  from: Int,
   to: Int,
   count: Int,
   ahead: [Opening],
   prices: [Int],
 ) {
-  require lift.to is :stack(at) and at == to and to != lift.from
-  require stack_after(job, lifts, lift.from).last() == lift.plate
+  require lift.from is :stack(origin) and origin == from
+  require lift.to is :stack(at) and at == to and to != from
+  require stack_after(job, lifts, from).last() == lift.plate
 
   spec price = best_price_for(lift.plate.kind, ahead, prices)
   claim yard_cost(job, lifts + [lift], count, ahead, prices)
     >= yard_cost(job, lifts, count, ahead, prices)
-      + (if lift.from < count { price - lift_cost } else { 0 })
+      + (if from < count { price - lift_cost } else { 0 })
       - (if to < count { price } else { 0 })
 
   if count <= 0 { return }
-  after_setting_aside(job, lifts, lift, to, count - 1, ahead, prices)
+  after_setting_aside(job, lifts, lift, from, to, count - 1, ahead, prices)
   setting_down(stack_after(job, lifts, to), lift.plate, ahead, prices)
 }
 
@@ -123,18 +125,20 @@ proof fn after_cutting(
   job: Job,
   lifts: [Lift],
   lift: Lift,
+  from: Int,
   count: Int,
   ahead: [Opening],
   prices: [Int],
 ) {
-  require lift.to is :cutter and stack_after(job, lifts, lift.from).last() == lift.plate
+  require lift.from is :stack(origin) and origin == from
+  require lift.to is :cutter and stack_after(job, lifts, from).last() == lift.plate
   require ahead.size > 0 and ahead[0].kind == lift.plate.kind
   claim yard_cost(job, lifts + [lift], count, ahead[1..], prices)
     >= yard_cost(job, lifts, count, ahead, prices)
-      + if lift.from < count { price_of(ahead[0], prices) } else { 0 }
+      + if from < count { price_of(ahead[0], prices) } else { 0 }
 
   if count <= 0 { return }
-  after_cutting(job, lifts, lift, count - 1, ahead, prices)
+  after_cutting(job, lifts, lift, from, count - 1, ahead, prices)
 }
 
 proof fn nothing_ahead(job: Job, lifts: [Lift], count: Int, prices: [Int]) {
@@ -159,10 +163,11 @@ proof fn so_far(job: Job, lifts: [Lift], prices: [Int]) {
   earlier = lifts[..lifts.size - 1]
   lift = lifts[lifts.size - 1]
   so_far(job, earlier, prices)
+  :stack(from) = lift.from else return
   if lift.to is :stack(to) {
-    after_setting_aside(job, earlier, lift, to, job.stacks.size, priced[made..], prices)
+    after_setting_aside(job, earlier, lift, from, to, job.stacks.size, priced[made..], prices)
   } else if sent_to_cutter(earlier).size < prices.size {
-    after_cutting(job, earlier, lift, job.stacks.size, priced[made - 1..], prices)
+    after_cutting(job, earlier, lift, from, job.stacks.size, priced[made - 1..], prices)
   } else {
     nothing_ahead(job, lifts, job.stacks.size, prices)
   }

@@ -13,7 +13,8 @@ spec fn is_row_for(names: NamedJob, number: Int, lift: Lift, row: [Text]) -> Boo
   row.size == 4
     and row[0] == signed_decimal(number)
     and row[1] == plate_name(names, lift.plate)
-    and row[2] == stack_name(names, lift.from)
+    and lift.from is :stack(from)
+    and row[2] == stack_name(names, from)
     and if lift.to is :stack(at) {
       row[3] == "-> " + stack_name(names, at)
     } else {
