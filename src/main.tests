@@ -176,7 +176,8 @@ test "a drawn job's printed plan can be followed, and leaves the printed stacks"
 
     expect counts.lines()[1] == match modeled_plan(named.job) {
       :finished(old_lifts) => "old module:  {old_lifts.size}"
-      :stuck(cuts_made) => "old module:  stuck at cut {cuts_made + 1} of {named.job.cuts.size}"
+      :stuck(:cut(at)) => "old module:  stuck at cut {at + 1} of {named.job.cuts.size}"
+      :stuck(:truck(_)) => panic("a job file has no trucks yet")
     }
 
     expect stacks.lines().size == plan.final_stacks.size + 1

@@ -16,14 +16,25 @@ fn has_room(job: Job, plate: Plate, stack: [Plate]) -> Bool {
 pub fn modeled_plan(job: Job) -> OldPlan {
   var stacks = copy job.stacks, lifts = List<Lift>()
   places = List.filled_by(stacks.size, at => at)
-  for cuts_made, wanted in job.cuts {
+  for cuts_made in 0..=job.cuts.size {
+    for number, truck in job.trucks {
+      if truck.cuts_before != cuts_made { continue }
+      for plate in truck.load.reversed() {
+        to = places.find_where(at => has_room(job, plate, stacks[at]))
+          else return :stuck(:truck(number))
+        stacks[to].push(plate)
+        lifts.push(Lift { plate, from: :truck(number), to: :stack(to) })
+      }
+    }
+
+    wanted = job.cuts.get(cuts_made) else break
     holders = places.filter(at => stacks[at].has(wanted))
     from = holders.min_by(at => (depth_of(wanted, stacks[at]) else panic("it holds one"), at))
-      else return :stuck(cuts_made)
+      else return :stuck(:cut(cuts_made))
 
     while stacks[from].pop() is some(plate) and plate != wanted {
       others = places.filter(at => at != from and has_room(job, plate, stacks[at]))
-      to = others.min_by(at => ((at - from).abs(), at)) else return :stuck(cuts_made)
+      to = others.min_by(at => ((at - from).abs(), at)) else return :stuck(:cut(cuts_made))
       stacks[to].push(plate)
       lifts.push(Lift { plate, from: :stack(from), to: :stack(to) })
     }

@@ -1,14 +1,18 @@
 // The shop's old C module, which is in legacy/. old_module.c connects it to this port.
 import ./yard { Job, Lift }
 
-// The old module gives up when no stack can take an obstructing plate.
-pub type OldPlan = finished(List<Lift>) | stuck(cuts_made: Size)
+// The old module gives up when no stack can take an obstructing plate, or a delivered one.
+pub type OldPlan = finished(List<Lift>) | stuck(Task)
+
+// A position in the job's cuts, or in its trucks.
+pub type Task = cut(Size) | truck(Size)
 
 pub port OldModule {
   // Digs for each plate in turn, and sets each obstruction on the nearest stack that can take it.
+  // A delivered plate goes on the first stack that can take it.
   plan(job: Job) readonly -> OldPlan
 
   // Returns whether each lift takes a top plate and keeps within the limits. The old module's check
-  // knows nothing of the cutting list.
+  // knows nothing of the cutting list, or of when a truck comes.
   accepts(job: Job, lifts: [Lift]) readonly -> Bool
 }

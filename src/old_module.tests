@@ -2,12 +2,15 @@
 import random
 import ./old_model { modeled_plan }
 import ./plan { Plan }
-import ./samples { crowded_job, in_letters, lettered_job, shop_job, tiny_job }
+import ./samples {
+  crowded_job, in_letters, lettered_job, shop_job, tiny_job, trucked, with_and_without_trucks,
+}
 
 fn old_plan(job: Job) -> Text {
   match OldModule.plan(job) {
     :finished(lifts) => in_letters(lifts)
-    :stuck(cuts_made) => "stuck after {cuts_made}"
+    :stuck(:cut(cuts_made)) => "stuck after {cuts_made}"
+    :stuck(:truck(at)) => "stuck at truck {at}"
   }
 }
 
@@ -31,15 +34,34 @@ test "it gives up if an obstruction has nowhere to go, or a plate is missing" {
   expect old_plan(job) == "stuck after 1"
 }
 
-test "it makes the same moves as a model of it, or is stuck at the same cut" (seed: u32) {
+test "a delivered plate goes on the first stack that can take it" {
+  expect old_plan(lettered_job("c|AA|A|", "(bB)", height: 2)) == "B:t0>2 b:t0>0"
+  expect old_plan(lettered_job("AB|", "B(C)A(D)")) == "B:0>cut C:t0>0 C:0>1 A:0>cut D:t1>0"
+}
+
+test "it neither digs in a truck that hasn't come, nor sets a plate on one" {
+  expect old_plan(lettered_job("AB|", "A(A)")) == "B:0>1 A:0>cut A:t0>0"
+  expect old_plan(lettered_job("AB", "()A")) == "stuck after 0"
+}
+
+test "it gives up at a truck whose plate has nowhere to go" {
+  expect old_plan(lettered_job("aB", "B()(b)(C)")) == "stuck at truck 2"
+}
+
+test "it makes the same moves as a model of it, or is stuck at the same cut or truck" (seed: u32) {
   for job in [tiny_job(seed), crowded_job(seed), shop_job(seed)] {
     expect OldModule.plan(job) == modeled_plan(job)
+
+    with_trucks = trucked(job, seed)
+    expect OldModule.plan(with_trucks) == modeled_plan(with_trucks)
   }
 }
 
 test "its plans pass the proved check" (seed: u32) {
-  job = tiny_job(seed)
-  if OldModule.plan(job) is :finished(lifts) { expect Plan.checked(job, lifts) is not none }
+  for job in with_and_without_trucks(tiny_job(seed), seed) {
+    :finished(lifts) = OldModule.plan(job) else continue
+    expect Plan.checked(job, lifts) is not none and OldModule.accepts(job, lifts)
+  }
 }
 
 // The two checks were written separately, so this tests each against the other.
@@ -53,6 +75,16 @@ test "its check agrees with the proved one on every single lift" (seed: u32) {
       }
     }
   }
+}
+
+test "its check takes a truck's top plate to a stack that can take it, and no truck for a stack" {
+  job = lettered_job("A|a", "(CB)()")
+  [under, top] = job.trucks[0].load else panic("the truck has two plates")
+  unloading = Lift { plate: top, from: :truck(0), to: :stack(0) }
+  expect OldModule.accepts(job, [unloading])
+  expect not OldModule.accepts(job, [Lift { ..unloading, plate: under }])
+  expect not OldModule.accepts(job, [Lift { ..unloading, to: :stack(each(1, 2, 3)) }])
+  expect not OldModule.accepts(job, [Lift { ..unloading, from: each(:stack(2), :truck(2)) }])
 }
 
 test "its check follows the yard from one lift to the next" {

@@ -17,7 +17,7 @@ test "the new plan doesn't bury tomorrow's plate" {
 
 test "there can be a plan where the old module is stuck" {
   comparison = compare(lettered_job("AB|cc|Cd", "A"), steps)
-  expect comparison.old_plan == :stuck(0) and comparison.plan.lifts.size == 3
+  expect comparison.old_plan == :stuck(:cut(0)) and comparison.plan.lifts.size == 3
 }
 
 test "a tiny job gets a shortest plan, or has none" (seed: u32) {
@@ -71,7 +71,7 @@ test "the old plan is kept if the search finds a longer one, or none" {
 test "a mistake by either planner, or a refusal by the old check, gives no plan" {
   job = lettered_job("AB|", "A")
   from_beneath: List<Lift> = [Lift { plate: job.cuts[0], from: :stack(0), to: :cutter }]
-  expect shorter_plan(job, :stuck(0), from_beneath) fails Bug.illegal_new_plan
+  expect shorter_plan(job, :stuck(:cut(0)), from_beneath) fails Bug.illegal_new_plan
 
   OldModule.plan.answer_next(:finished(from_beneath))
   expect compare(job, steps) fails Bug.illegal_old_plan

@@ -57,7 +57,8 @@ fn counts(comparison: Comparison) -> Text {
   verdict = if new_count == comparison.lower_limit { ", the fewest possible" } else { "" }
   old_count = match comparison.old_plan {
     :finished(old_lifts) => "{old_lifts.size}"
-    :stuck(cuts_made) => "stuck at cut {cuts_made + 1} of {comparison.plan.job.cuts.size}"
+    :stuck(:cut(at)) => "stuck at cut {at + 1} of {comparison.plan.job.cuts.size}"
+    :stuck(:truck(_)) => panic("a job file has no trucks yet")
   }
 
   """

@@ -1,25 +1,40 @@
 // Jobs for the tests of several modules.
 import random
-import ./job_file
-import ./yard { Job, Lift, Limits, Plate }
+import ./yard { Job, Lift, Limits, Plate, Truck }
+
+const letters = "AaBbCcDdEeFfGgHh"
 
 // Makes a job from letters, such as "AB|C|" for three stacks, each from the ground up. Every plate
-// is 1 mm thick, and those in lower case are too small to go under those in capitals.
+// is 1 mm thick, and those in lower case are too small to go under those in capitals. A truck's
+// load goes in parentheses among the cuts, as in "A(DE)D".
 pub fn lettered_job(stacks: Str, cuts: Str, height: Int = 9) -> Job {
-  var text = "height: {height}\noverhang: 0\n"
-  for letter in "ABCDEFGH".chars {
-    text.add("plate {letter}: 2x2x1\nplate {letter.lower_ascii()}: 1x1x1\n")
+  var wanted = List<Plate>(), trucks = List<Truck>()
+  for part in cuts.split(')') {
+    (before, load) = part.cut('(')
+    wanted.append(lettered_plates(before))
+    if load is some(names) {
+      trucks.push(Truck { load: lettered_plates(names), cuts_before: wanted.size })
+    }
   }
 
-  for at, stack in stacks.split('|').list() { text.add("stack {at}: {spaced(stack)}\n") }
-  job_file.parse("{text}cut: {spaced(cuts)}").job
+  Job {
+    limits: Limits { height: height * 1000, overhang: 0 },
+    stacks: stacks.split('|').map(stack => lettered_plates(stack)),
+    cuts: wanted,
+    trucks,
+  }
 }
 
-fn spaced(letters: Str) -> Text { letters.char_list().map(letter => "{letter}").join(" ") }
+fn lettered_plates(names: Str) -> List<Plate> {
+  names.bytes.map(letter => {
+    kind = letters.bytes.find(letter) else panic("a plate is a letter from A to H")
+    side = if letter is 'A'..='H' { 2000 } else { 1000 }
+    Plate { kind, length: side, width: side, thickness: 1000 }
+  })
+}
 
 // Writes a lettered job's lifts as in "B:0>1 A:0>cut", or "C:t0>1" for one from the first truck.
 pub fn in_letters(lifts: [Lift]) -> Text {
-  letters = "AaBbCcDdEeFfGgHh".char_list()
   lifts
     .map(lift => {
       from = match lift.from {
@@ -28,7 +43,7 @@ pub fn in_letters(lifts: [Lift]) -> Text {
       }
 
       to = if lift.to is :stack(at) { "{at}" } else { "cut" }
-      "{letters[lift.plate.kind]}:{from}>{to}"
+      "{Char(letters[lift.plate.kind])}:{from}>{to}"
     })
     .join(" ")
 }
@@ -150,3 +165,33 @@ fn stack_for(plate: Plate, stacks: [List<Plate>], limits: Limits, edit rng: rand
   places = List.filled_by(stacks.size, at => Size(at))
   rng.choice(places.filter(at => limits.allow(plate, stacks[at])))
 }
+
+// Returns the first cut whose plate is used up, or hasn't come yet.
+pub fn first_shortage(job: Job) -> Size? {
+  for at, wanted in job.cuts {
+    loads = job.trucks.filter(truck => truck.cuts_before <= at).map(truck => truck.load)
+    supply = (job.stacks + loads).sum(pile => pile.count(plate => plate == wanted))
+    if job.cuts[..=at].count(plate => plate == wanted) > supply { return at }
+  }
+
+  none
+}
+
+// Has some of the yard's plates come on up to four trucks instead, in time for their cuts. A truck
+// may be empty, come with another, or come before or after all of the cuts.
+pub fn trucked(job: Job, seed: u32) -> Job {
+  var rng = random.new(seed ^ 1), changed = copy job
+  times = List.filled_by(rng.between(1, 4), _ => rng.between(0, job.cuts.size)).sorted()
+  var trucks = times.map(cuts_before => Truck { load: [], cuts_before })
+  for _ in 0..=job.stacks.sum(stack => stack.size) * 2 / 3 {
+    var stacks = copy changed.stacks, loaded = copy trucks
+    plate = stacks[rng.below(stacks.size)].pop() else continue
+    loaded[rng.below(loaded.size)].load.push(plate)
+    tried = Job { ..job, stacks, trucks: loaded }
+    if first_shortage(tried) is none { (changed, trucks) = (tried, loaded) }
+  }
+
+  Job { ..changed, trucks }
+}
+
+pub fn with_and_without_trucks(job: Job, seed: u32) -> List<Job> { [job, trucked(job, seed)] }

@@ -41,8 +41,9 @@ spec fn count_lines(comparison: Comparison) -> [u8] {
   plan = comparison.plan
   old_count = match comparison.old_plan {
     :finished(lifts) => signed_decimal(lifts.size)
-    :stuck(cuts_made) =>
-      "stuck at cut " + signed_decimal(cuts_made + 1) + " of " + signed_decimal(plan.job.cuts.size)
+    :stuck(:cut(at)) =>
+      "stuck at cut " + signed_decimal(at + 1) + " of " + signed_decimal(plan.job.cuts.size)
+    :stuck(:truck(_)) => []
   }
 
   verdict: [u8] = if plan.lifts.size == comparison.lower_limit {
