@@ -1,7 +1,8 @@
 // Chooses which of the identical plates goes to each cut, looking at the whole cutting list.
 //
 // A plate obstructs if one beneath it is due sooner, and each obstruction costs at least one lift.
-// So this looks for the choice with the fewest obstructions, by simulated annealing.
+// So this looks for the choice with the fewest obstructions, by simulated annealing. A delivered
+// plate is never an obstruction here, since its stack is still to be chosen.
 import random
 import ./yard { Job }
 
@@ -16,12 +17,19 @@ const trades_per_pair = 3000
 // and starts lower if there are too few trades to recover from upsetting the first guess.
 const first_tolerance = 0.3
 
+// Where a plate starts out, the trucks count as further stacks, after the yard's.
 pub data Place { stack: Size, level: Size }
 
 type Reservations {
-  dues: List<List<Due>>,      // for each plate of each stack
+  dues: List<List<Due>>,      // for each plate of each stack and truck
   places: List<Place>,        // for each cut
   copies: List<List<Place>>,  // for each kind of plate, shallowest first
+}
+
+// Returns the first cut that the plate is in time for.
+fn first_cut_for(job: Job, place: Place) -> Int {
+  truck = place.stack - job.stacks.size
+  if truck < 0 { 0 } else { job.trucks[truck].cuts_before }
 }
 
 fn obstructions(dues: [Due]) -> Int {
@@ -50,11 +58,19 @@ fn least_buried(job: Job, heights: [Int], kind: Size) -> Place? {
 }
 
 // Takes the cuts in turn, and gives each a plate that's on top, or else one that has already been
-// set aside, or else the least buried. Returns none if the yard has too few.
+// set aside or delivered, or else the least buried. Returns none if there are too few.
 fn first_guess(job: Job, kind_count: Size) -> List<Place>? {
   var heights = job.stacks.map(stack => stack.size), places = List<Place>()
-  var set_aside = List.filled(kind_count, List<Place>())
-  for wanted in job.cuts {
+  var set_aside = List.filled(kind_count, List<Place>()), next_truck = 0
+  for cut, wanted in job.cuts {
+    while job.trucks.get(next_truck) is some(truck) and truck.cuts_before <= cut {
+      for level, plate in reverse truck.load {
+        set_aside[plate.kind].push(Place { stack: job.stacks.size + next_truck, level })
+      }
+
+      next_truck += 1
+    }
+
     buried = least_buried(job, heights, wanted.kind)
     is_on_top = buried is some(place) and place.level + 1 == heights[place.stack]
     if not is_on_top and set_aside[wanted.kind].pop() is some(spare) {
@@ -76,16 +92,21 @@ fn first_guess(job: Job, kind_count: Size) -> List<Place>? {
 
 fn Reservations.new(job: Job) -> Reservations? {
   var copies = List.filled(job.kind_count(), List<Place>())
-  for stack, plates in job.stacks {
+  piles = job.stacks + job.trucks.map(truck => truck.load)
+  for stack, plates in piles {
     for level, plate in plates { copies[plate.kind].push(Place { stack, level }) }
   }
 
   for edit of_kind in copies {
-    of_kind.sort_by(place => job.stacks[place.stack].size - place.level)
+    of_kind.sort_by(place => if job.stacks.get(place.stack) is some(stack) {
+      stack.size - place.level
+    } else {
+      0
+    })
   }
 
   places = try first_guess(job, copies.size)
-  var dues = job.stacks.map(stack => List.filled(stack.size, never_due))
+  var dues = piles.map(pile => List.filled(pile.size, never_due))
   for cut, place in places { dues[place.stack][place.level] = cut }
   Reservations { dues, places, copies }
 }
@@ -100,9 +121,19 @@ fn Reservations.trade(edit self, first: Place, second: Place) {
   if second_due != never_due { @places[second_due] = first }
 }
 
-fn Reservations.obstructions_around(self, first: Place, second: Place) -> Int {
-  count = obstructions(@dues[first.stack])
-  if second.stack == first.stack { count } else { count + obstructions(@dues[second.stack]) }
+// Returns whether each plate is in time for the other's cut.
+fn Reservations.may_trade(self, job: Job, first: Place, second: Place) -> Bool {
+  first_cut_for(job, first) <= @dues[second.stack][second.level]
+    and first_cut_for(job, second) <= @dues[first.stack][first.level]
+}
+
+fn Reservations.obstructions_in(self, job: Job, stack: Size) -> Int {
+  if stack < job.stacks.size { obstructions(@dues[stack]) } else { 0 }
+}
+
+fn Reservations.obstructions_around(self, job: Job, first: Place, second: Place) -> Int {
+  count = @obstructions_in(job, first.stack)
+  if second.stack == first.stack { count } else { count + @obstructions_in(job, second.stack) }
 }
 
 fn Reservations.anneal(edit self, job: Job, steps: Int, edit rng: random.Rng) {
@@ -118,16 +149,17 @@ fn Reservations.anneal(edit self, job: Job, steps: Int, edit rng: random.Rng) {
     copies = @copies[job.cuts[cut].kind][..]
     first = @places[cut]
     second = copies[rng.below(1 + rng.below(copies.size))]  // This favors the shallow ones.
+    if not @may_trade(job, first, second) { continue }
 
-    before = @obstructions_around(first, second)
+    before = @obstructions_around(job, first, second)
     @trade(first, second)
-    added = @obstructions_around(first, second) - before
+    added = @obstructions_around(job, first, second) - before
     tolerance = first_tolerance * F64(trades - done) / F64(ideal_trades)
     if added > 0 and not rng.chance(tolerance.powi(added)) { @trade(first, second) }
   }
 }
 
-// Returns when each plate of each stack is due, or none if the yard has too few plates.
+// Returns when each plate of each stack and truck is due, or none if there are too few plates.
 pub fn choose(job: Job, steps: Int, edit rng: random.Rng) -> List<List<Due>>? {
   var reservations = try Reservations.new(job)
   reservations.anneal(job, steps, edit rng)

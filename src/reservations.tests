@@ -1,4 +1,5 @@
-import ./samples { lettered_job, tiny_job }
+import ./samples { lettered_job, tiny_job, with_and_without_trucks }
+import ./yard { Truck }
 
 fn chosen(job: Job) -> List<List<Due>>? {
   var rng = random.new(1)
@@ -20,18 +21,26 @@ test "there's no choice if the yard has too few plates" {
   expect chosen(job) is none
 }
 
-test "each cut gets exactly one plate, of the right kind" (seed: u32) {
-  job = tiny_job(seed)
-  dues = chosen(job) else panic("a tiny job has enough plates")
-  var reserved = job.cuts.map(_ => 0)
-  for at, stack in job.stacks {
-    for level, plate in stack {
-      due = dues[at][level]
-      if due == never_due { continue }
-      expect job.cuts[due] == plate
-      reserved[due] += 1
-    }
-  }
+test "a delivered plate is chosen over a buried one, if it comes in time" {
+  expect chosen(lettered_job("AB", "(A)A")) == [[never_due, never_due], [0]]
+  expect chosen(lettered_job("AB", "A(A)")) == [[0, never_due], [never_due]]
+  expect chosen(lettered_job("B", "A(A)")) is none
+}
 
-  expect reserved.all(count => count == 1)
+test "each cut gets exactly one plate, of the right kind, that has come by then" (seed: u32) {
+  for job in with_and_without_trucks(tiny_job(seed), seed) {
+    dues = chosen(job) else panic("a tiny job has enough plates")
+    piles = job.stacks.map(load => Truck { load, cuts_before: 0 }) + job.trucks
+    var reserved = job.cuts.map(_ => 0)
+    for at, pile in piles {
+      for level, plate in pile.load {
+        due = dues[at][level]
+        if due == never_due { continue }
+        expect job.cuts[due] == plate and due >= pile.cuts_before
+        reserved[due] += 1
+      }
+    }
+
+    expect reserved.all(count => count == 1)
+  }
 }
