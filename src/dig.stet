@@ -1,6 +1,6 @@
 // A job that's partly done, and a rule of thumb that finishes it quickly.
 import ./reservations { Due, Place, never_due }
-import ./yard { Destination, Job, Lift, Limits, Plate }
+import ./yard { Destination, Job, Lift, Limits, Origin, Plate }
 
 // Sums up a stack, so that trying a plate on it doesn't need a look at each plate beneath.
 data Surface { headroom: Int, max_length: Int, max_width: Int, soonest: Due }
@@ -30,19 +30,32 @@ fn Surface.after(self, plate: Plate, due: Due, limits: Limits) -> Surface {
 
 data Layer { plate: Plate, due: Due, beneath: Surface }
 
-pub data Move { from: Size, to: Destination }
+// A plate that a truck brings.
+data Delivery { plate: Plate, due: Due, truck: Size }
+
+pub data Move { from: Origin, to: Destination }
 
 pub type Dig {
   job: Frozen<Job>,
+  deliveries: Frozen<List<Delivery>>,  // in the order that they're unloaded
   stacks: List<List<Layer>>,
   surfaces: List<Surface>,
   pub readonly lifts: List<Lift> = [],
   pub readonly cuts_made: Int = 0,
+  unloaded: Int = 0,
 }
 
 pub fn Dig.new(job: Job, dues: [List<Due>]) -> Dig {
+  var deliveries = List<Delivery>()
+  for at, truck in job.trucks {
+    for level, plate in reverse truck.load {
+      deliveries.push(Delivery { plate, due: dues[job.stacks.size + at][level], truck: at })
+    }
+  }
+
   var dig = Dig {
     job: Frozen.of(job),
+    deliveries: Frozen.of(deliveries),
     stacks: job.stacks.map(_ => List<Layer>()),
     surfaces: job.stacks.map(_ => Surface.ground(job.limits)),
   }
@@ -54,7 +67,14 @@ pub fn Dig.new(job: Job, dues: [List<Due>]) -> Dig {
   dig
 }
 
-pub fn Dig.cuts_left(self) -> Int { @job.cuts.size - @cuts_made }
+// Counts the cuts that are still to be made, and the plates that are still to be unloaded.
+pub fn Dig.work_left(self) -> Int { @job.cuts.size - @cuts_made + @deliveries.size - @unloaded }
+
+// Returns the top plate of the truck that's waiting, if one is.
+fn Dig.waiting(self) -> Delivery? {
+  next = try @deliveries.get(@unloaded)
+  if @job.trucks[next.truck].cuts_before <= @cuts_made { next } else { none }
+}
 
 fn Dig.set_down(edit self, at: Size, plate: Plate, due: Due) {
   beneath = @surfaces[at]
@@ -62,25 +82,29 @@ fn Dig.set_down(edit self, at: Size, plate: Plate, due: Due) {
   @surfaces[at] = beneath.after(plate, due, @job.limits)
 }
 
-fn Dig.pick_up(edit self, at: Size) -> Layer {
+fn Dig.pick_up(edit self, at: Size) {
   layer = @stacks[at].pop() else panic("a move starts at a stack that has a plate")
   @surfaces[at] = layer.beneath
-  layer
 }
 
 fn Dig.make(edit self, move: Move) {
-  layer = @pick_up(move.from)
-  @lifts.push(Lift { plate: layer.plate, from: :stack(move.from), to: move.to })
-  match move.to {
-    :stack(to) => @set_down(to, layer.plate, layer.due)
-    :cutter => {
-      @cuts_made += 1
-      if @cuts_left() > 0 { @reconsider() }
-    }
+  (plate, due) = @top(move.from)
+  match move.from {
+    :stack(from) => @pick_up(from)
+    :truck(_) => @unloaded += 1
   }
+
+  @lifts.push(Lift { plate, from: move.from, to: move.to })
+  match move.to {
+    :stack(to) => @set_down(to, plate, due)
+    :cutter => @cuts_made += 1
+  }
+
+  is_progress = move.from is :truck(_) or move.to is :cutter
+  if is_progress and @work_left() > 0 and @waiting() is none { @reconsider() }
 }
 
-// Returns the stack that holds the plate for the next cut.
+// Returns the stack that holds the plate for the next cut. No truck may be waiting.
 fn Dig.source(self) -> Size {
   @surfaces.find_where(surface => surface.soonest == @cuts_made)
     else panic("every cut has a plate reserved")
@@ -133,7 +157,12 @@ fn Dig.reconsider(edit self) {
   if @obstructions(reserved.stack) + @obstructions(best.stack) > before { @trade(reserved, best) }
 }
 
-fn Dig.top(self, at: Size) -> Layer { @stacks[at][@stacks[at].size - 1] }
+// Returns the top plate of a stack or of the waiting truck, and when it's due.
+fn Dig.top(self, from: Origin) -> (Plate, Due) {
+  :stack(at) = from else return (@deliveries[@unloaded].plate, @deliveries[@unloaded].due)
+  layer = @stacks[at][@stacks[at].size - 1]
+  (layer.plate, layer.due)
+}
 
 // Ranks a place for a plate, and lower is better. The best place buries nothing that's due sooner,
 // and is the closest fit in time and then in size, which saves the roomier stacks. If every place
@@ -143,13 +172,13 @@ fn placing_rank(due: Due, surface: Surface) -> (Bool, Int, Int) {
   (buries, if buries { -surface.soonest } else { surface.soonest }, surface.max_length)
 }
 
-// Returns the best place for the top plate of `from`, apart from the stack `avoided`.
-fn Dig.best_place(self, from: Size, avoided: Size) -> Size? {
-  top = @top(from)
+// Returns the best place for the top plate of `from`, apart from `avoided`.
+fn Dig.best_place(self, from: Origin, avoided: Origin) -> Size? {
+  (plate, due) = @top(from)
   var best: Size? = none, best_rank = (true, Int.max_value(), 0)
   for at, surface in @surfaces {
-    if at == from or at == avoided or not surface.takes(top.plate) { continue }
-    rank = placing_rank(top.due, surface)
+    if not surface.takes(plate) or from == :stack(at) or avoided == :stack(at) { continue }
+    rank = placing_rank(due, surface)
     if rank < best_rank { (best, best_rank) = (at, rank) }
   }
 
@@ -157,11 +186,11 @@ fn Dig.best_place(self, from: Size, avoided: Size) -> Size? {
 }
 
 // Returns the stack that has to lose the fewest plates before it can take the top one of `source`.
-fn Dig.easiest_to_clear(self, source: Size) -> Size? {
-  plate = @top(source).plate
+fn Dig.easiest_to_clear(self, source: Origin) -> Size? {
+  (plate, _) = @top(source)
   var best: Size? = none, fewest = Int.max_value()
   for at, stack in @stacks {
-    if at == source { continue }
+    if source == :stack(at) { continue }
     level = stack.find_last_where(layer => layer.beneath.takes(plate)) else continue
     if stack.size - level < fewest { (best, fewest) = (at, stack.size - level) }
   }
@@ -170,35 +199,39 @@ fn Dig.easiest_to_clear(self, source: Size) -> Size? {
 }
 
 // Returns the rule of thumb's next move, or none if it's stuck. It can't go in circles: each move
-// makes a cut, uncovers the next plate, or leaves fewer plates to clear before it can do that.
+// makes a cut, unloads a plate, uncovers the next one, or leaves fewer plates to clear before it
+// can do that.
 fn Dig.obvious_move(self) -> Move? {
-  source = @source()
-  if @top(source).due == @cuts_made { return Move { from: source, to: :cutter } }
+  source: Origin = if @waiting() is some(next) { :truck(next.truck) } else { :stack(@source()) }
+  if source is :stack(_) and @top(source).1 == @cuts_made {
+    return Move { from: source, to: :cutter }
+  }
+
   if @best_place(source, avoided: source) is some(to) {
     return Move { from: source, to: :stack(to) }
   }
 
-  cleared = try @easiest_to_clear(source)
+  cleared = Origin.stack(try @easiest_to_clear(source))
   Move { from: cleared, to: :stack(try @best_place(cleared, avoided: source)) }
 }
 
-// Follows the rule of thumb until the cutting list is done, or the rule is stuck.
+// Follows the rule of thumb until the job is done, or the rule is stuck.
 pub fn Dig.finish(edit self) {
-  while @cuts_left() > 0 { @make(@obvious_move() else return) }
+  while @work_left() > 0 { @make(@obvious_move() else return) }
 }
 
 // One step that the search can try. Each makes one lift.
 pub type Choice = move(Move) | stand_in(Place)
 
 // Returns the stacks that can take the top plate of `from`, best first.
-fn Dig.places(self, from: Size) -> List<Size> {
-  top = @top(from)
+fn Dig.places(self, from: Origin) -> List<Size> {
+  (plate, due) = @top(from)
   var places = List<Size>()
   for at, surface in @surfaces {
-    if at != from and surface.takes(top.plate) { places.push(at) }
+    if from != :stack(at) and surface.takes(plate) { places.push(at) }
   }
 
-  places.sorted_by(at => placing_rank(top.due, @surfaces[at]))
+  places.sorted_by(at => placing_rank(due, @surfaces[at]))
 }
 
 // Returns each stack's highest plate that could replace the reserved one, shallowest first.
@@ -213,12 +246,23 @@ fn Dig.stand_ins(self) -> List<Place> {
   places.sorted_by(place => @depth(place))
 }
 
+// Adds the moves to the `count` best places for the top plate of `from`.
+fn Dig.add_moves(self, from: Origin, count: Size, edit choices: List<Choice>) {
+  for to in @places(from).first_items(count) {
+    choices.push_unique(:move(Move { from, to: :stack(to) }))
+  }
+}
+
 // Returns the steps that are worth trying. A `breadth` of twice the number of stacks gives every
 // legal lift.
 pub fn Dig.choices(self, breadth: Size) -> List<Choice> {
   var choices = List<Choice>()
   if @obvious_move() is some(move) { choices.push(:move(move)) }
-  for place in @stand_ins().first_items(breadth) { choices.push(:stand_in(place)) }
+  if @waiting() is some(next) {
+    @add_moves(:truck(next.truck), breadth, edit choices)
+  } else {
+    for place in @stand_ins().first_items(breadth) { choices.push(:stand_in(place)) }
+  }
 
   // The sooner a stack is needed, the more places are tried for its top plate.
   origins = List
@@ -226,9 +270,7 @@ pub fn Dig.choices(self, breadth: Size) -> List<Choice> {
     .filter(at => not @stacks[at].is_empty())
     .sorted_by(at => @surfaces[at].soonest)
   for rank, from in origins.first_items(breadth) {
-    for to in @places(from).first_items(breadth - rank) {
-      choices.push_unique(:move(Move { from, to: :stack(to) }))
-    }
+    @add_moves(:stack(from), breadth - rank, edit choices)
   }
 
   choices
@@ -250,7 +292,7 @@ pub fn Dig.after(self, choice: Choice) -> Dig? {
 
 // Returns a hash of where the plates lie. A collision would only make the search skip a layout.
 pub fn Dig.fingerprint(self) -> u64 {
-  var hash: u64 = 0
+  var hash = mixed(0, u64(@unloaded))
   for stack in @stacks {
     for layer in stack { hash = mixed(hash, u64(layer.plate.kind) + 2) }
     hash = mixed(hash, 1)

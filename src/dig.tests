@@ -1,7 +1,7 @@
 import random
 import ./plan { Plan }
 import ./reservations
-import ./samples { in_letters, lettered_job, tiny_job }
+import ./samples { in_letters, lettered_job, tiny_job, trucked }
 
 fn started(job: Job) -> Dig {
   var rng = random.new(1)
@@ -39,13 +39,29 @@ test "another stack is cleared if no stack can take the obstruction" {
 }
 
 test "it stops if it's stuck" {
-  expect finished(lettered_job("AB|C", "A", height: 1)).cuts_left() == 1
+  expect finished(lettered_job("AB|C", "A", height: 1)).work_left() == 1
 }
 
 test "whatever it does is legal, even if it stops early" (seed: u32) {
   job = tiny_job(seed)
   dig = finished(job)
   expect Plan.checked(Job { ..job, cuts: job.cuts[..dig.cuts_made] }, dig.lifts) is not none
+}
+
+test "a delivered plate doesn't bury one that's needed sooner" {
+  expect lifts_for("A|D", "(CB)ABCD") == "B:t0>1 C:t0>1 A:0>cut C:1>0 B:1>cut C:0>cut D:1>cut"
+  expect lifts_for("A|D", "(BC)ABCD") == "C:t0>1 B:t0>1 A:0>cut B:1>cut C:1>cut D:1>cut"
+}
+
+test "a stack is cleared if none can take a delivered plate" {
+  expect lifts_for("cc|Cd", "(B)") == "d:1>0 B:t0>1"
+  expect finished(lettered_job("c", "(B)")).work_left() == 1
+}
+
+test "if it finishes a job with trucks, its plan is legal" (seed: u32) {
+  job = trucked(tiny_job(seed), seed)
+  dig = finished(job)
+  expect (Plan.checked(job, dig.lifts) is not none) == (dig.work_left() == 0)
 }
 
 test "it switches to an identical plate if the reserved one is buried" {

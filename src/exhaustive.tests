@@ -1,7 +1,7 @@
 // A slow model, written from the spec, that shares no code with the planners.
 import ./yard { Job, Plate }
 
-data State { stacks: List<List<Plate>>, cuts_made: Int }
+data State { stacks: List<List<Plate>>, loads: List<List<Plate>>, cuts_made: Int }
 
 fn is_too_much(job: Job, stack: [Plate]) -> Bool {
   top = stack[stack.size - 1]
@@ -11,20 +11,41 @@ fn is_too_much(job: Job, stack: [Plate]) -> Bool {
     )
 }
 
+fn set_down_anywhere(job: Job, lifted: State, plate: Plate) -> List<State> {
+  var states = List<State>()
+  for to in 0..lifted.stacks.size {
+    var moved = copy lifted
+    moved.stacks[to].push(plate)
+    if not is_too_much(job, moved.stacks[to]) { states.push(moved) }
+  }
+
+  states
+}
+
+fn is_done(job: Job, state: State) -> Bool {
+  state.cuts_made == job.cuts.size and state.loads.all(load => load.is_empty())
+}
+
 fn after_one_lift(job: Job, state: State) -> List<State> {
   var states = List<State>()
+  var is_truck_waiting = false
+  for at, truck in job.trucks {
+    if truck.cuts_before > state.cuts_made { continue }
+    var lifted = copy state
+    plate = lifted.loads[at].pop() else continue
+    states.append(set_down_anywhere(job, lifted, plate))
+    is_truck_waiting = true
+    break
+  }
+
   for from in 0..state.stacks.size {
     var lifted = copy state
     plate = lifted.stacks[from].pop() else continue
-    if plate == job.cuts[state.cuts_made] {
+    if not is_truck_waiting and job.cuts.get(state.cuts_made) == plate {
       states.push(State { ..lifted, cuts_made: state.cuts_made + 1 })
     }
 
-    for to in 0..state.stacks.size {
-      var moved = copy lifted
-      moved.stacks[to].push(plate)
-      if not is_too_much(job, moved.stacks[to]) { states.push(moved) }
-    }
+    states.append(set_down_anywhere(job, lifted, plate))
   }
 
   states
@@ -32,10 +53,11 @@ fn after_one_lift(job: Job, state: State) -> List<State> {
 
 // Tries every sequence of lifts. Returns none if there's no plan.
 pub fn fewest_lifts(job: Job) -> Int? {
-  var states: List<State> = [State { stacks: job.stacks, cuts_made: 0 }], lifts = 0
+  loads = job.trucks.map(truck => truck.load)
+  var states: List<State> = [State { stacks: job.stacks, loads, cuts_made: 0 }], lifts = 0
   var seen = Set.of(states)
   while not states.is_empty() {
-    if states.any(state => state.cuts_made == job.cuts.size) { return lifts }
+    if states.any(state => is_done(job, state)) { return lifts }
     var next = List<State>()
     for reached in states.flat_map(state => after_one_lift(job, state)) {
       if not seen.has(reached) { next.push(reached) }

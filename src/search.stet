@@ -1,7 +1,7 @@
 // Looks for a short plan, by beam search.
 //
 // A pass goes forward one lift at a time. It judges each choice by letting the rule of thumb finish
-// the whole cutting list from there, and keeps the best few. Each pass keeps twice as many as the
+// the whole job from there, and keeps the best few. Each pass keeps twice as many as the
 // last. Work is counted in steps and not in time, so a job gets the same plan on any machine.
 import random
 import ./dig { Choice, Dig }
@@ -13,7 +13,7 @@ const max_width = 32_768                // A pass holds this many copies of the 
 const max_reserving_steps = 60_000_000  // for the first pass, and twice as many for each after it
 
 // How a dig ends under the rule of thumb. Lower is better, so getting stuck later beats sooner.
-data Outcome { cuts_left: Int, lifts: Int }
+data Outcome { work_left: Int, lifts: Int }
 Outcome is Ordered
 
 data Candidate { outcome: Outcome, parent: Size, choice: Choice }
@@ -32,7 +32,7 @@ fn Search.is_over(self) -> Bool {
 
 fn Search.could_improve(self, dig: Dig) -> Bool {
   best = @best else return true
-  dig.lifts.size + dig.cuts_left() < best.size
+  dig.lifts.size + dig.work_left() < best.size
 }
 
 // Finishes the dig by the rule of thumb, and keeps the plan if it's the best so far.
@@ -40,12 +40,12 @@ fn Search.judge(edit self, take dig: Dig) -> Outcome {
   earlier_lifts = dig.lifts.size
   dig.finish()
   @steps_left -= (dig.lifts.size - earlier_lifts) * (2 * @job.stacks.size + 20)
-  if dig.cuts_left() == 0 and @could_improve(dig) {
+  if dig.work_left() == 0 and @could_improve(dig) {
     @best = shortcuts.shortened(@job, dig.lifts)
     @steps_left -= 200 * dig.lifts.size
   }
 
-  Outcome { cuts_left: dig.cuts_left(), lifts: dig.lifts.size }
+  Outcome { work_left: dig.work_left(), lifts: dig.lifts.size }
 }
 
 // Judges the layouts that are one lift on from the beam, and haven't been seen yet.
@@ -64,7 +64,7 @@ fn Search.candidates(
       next = dig.after(choice) else continue
       if not seen.add(next.fingerprint()) or not @could_improve(next) { continue }
 
-      is_done = next.cuts_left() == 0
+      is_done = next.work_left() == 0
       outcome = @judge(next)
       if not is_done { candidates.push(Candidate { outcome, parent, choice }) }
     }
@@ -92,7 +92,7 @@ fn Search.pass(edit self, start: Dig, width: Size) -> Bool {
 // Returns the shortest plan that it finds in about `steps`, and stops early at `lower_limit` lifts.
 // The steps only say when to stop, so more of them never give a worse plan.
 pub fn shortest(job: Job, lower_limit: Int, steps: Int) -> List<Lift>? {
-  plate_count = job.stacks.sum(stack => stack.size)
+  plate_count = job.stacks.sum(stack => stack.size) + job.delivery_count()
   var search = Search { job, plate_count, lower_limit, steps_left: steps }, rng = random.new(0)
   reserving_steps = min(100 * job.cuts.size * plate_count, max_reserving_steps)
   var width = 1

@@ -1,6 +1,7 @@
 import ./exhaustive { fewest_lifts }
 import ./plan { Plan }
-import ./samples { in_letters, jumbled_job, lettered_job, tiny_job }
+import ./samples { in_letters, jumbled_job, lettered_job, tiny_job, with_and_without_trucks }
+import ./yard { Plate }
 
 fn lifts_for(job: Job, steps: Int = 1_000_000) -> Text {
   in_letters(shortest(job, lower_limit: 0, steps) else return "none")
@@ -21,22 +22,38 @@ test "it digs for a deeper stand-in if the shallow one can't be reached" {
   expect lifts_for(lettered_job("aB|acc", "a")) == "c:1>0 c:1>0 a:1>cut"
 }
 
+test "it digs while a truck waits, before the load fills the room" {
+  expect lifts_for(lettered_job("AB|", "(c)A")) == "B:0>1 c:t0>1 A:0>cut"
+}
+
+test "it keeps a stack free for a later truck" {
+  expect lifts_for(lettered_job("|A", "(b)(CC)", height: 2)) == "b:t0>1 C:t1>0 C:t1>0"
+}
+
 test "in a tiny yard it finds a shortest plan, whenever there's one" (seed: u32) {
-  job = tiny_job(seed)
-  found = shortest(job, lower_limit: 0, 20_000_000)
-  expect found?.size == fewest_lifts(job)
-  if found is some(lifts) { expect Plan.checked(job, lifts) is not none }
+  for job in with_and_without_trucks(tiny_job(seed), seed) {
+    found = shortest(job, lower_limit: 0, 20_000_000)
+    expect found?.size == fewest_lifts(job)
+    if found is some(lifts) { expect Plan.checked(job, lifts) is not none }
+  }
+}
+
+fn renumber(edit plates: [Plate], edit count: Int) {
+  for edit plate in plates {
+    plate.kind = count
+    count += 1
+  }
 }
 
 // Gives every plate a kind of its own, so that each can be followed through the plan.
 fn with_plates_told_apart(plan: Plan) -> Plan {
   var job = Job { ..plan.job, cuts: [] }, count = 0
-  for edit stack in job.stacks {
-    for edit plate in stack {
-      plate.kind = count
-      count += 1
-    }
-  }
+  for edit stack in job.stacks { renumber(edit stack, edit count) }
+  job.trucks = plan.job.trucks.map(truck => {
+    var renumbered = copy truck
+    renumber(edit renumbered.load, edit count)
+    renumbered
+  })
 
   var stacks = copy job.stacks, loads = job.trucks.map(truck => truck.load), lifts = List<Lift>()
   for lift in plan.lifts {
@@ -66,7 +83,10 @@ fn without_stop(lifts: [Lift], step: Size) -> List<List<Lift>> {
 }
 
 test "no plate makes a stop that the plan could do without" (seed: u32) {
-  job = jumbled_job(seed)
+  for job in with_and_without_trucks(jumbled_job(seed), seed) { expect_no_needless_stop(job) }
+}
+
+fn expect_no_needless_stop(job: Job) {
   for few_steps in [0, 200_000] {
     lifts = shortest(job, lower_limit: 0, few_steps) else continue
     plan = with_plates_told_apart(Plan.checked(job, lifts) else panic("the plan breaks a rule"))
@@ -79,10 +99,11 @@ test "no plate makes a stop that the plan could do without" (seed: u32) {
 }
 
 test "more steps never give a longer plan, or lose one" (seed: u32) {
-  job = jumbled_job(seed)
-  counts = [0, 30_000, 100_000, 300_000, 1_000_000].map(steps => {
-    shortest(job, lower_limit: 0, steps)?.size else Int.max_value()
-  })
+  for job in with_and_without_trucks(jumbled_job(seed), seed) {
+    counts = [0, 30_000, 100_000, 300_000, 1_000_000].map(steps => {
+      shortest(job, lower_limit: 0, steps)?.size else Int.max_value()
+    })
 
-  expect counts.reversed().is_sorted()
+    expect counts.reversed().is_sorted()
+  }
 }

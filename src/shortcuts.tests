@@ -1,17 +1,20 @@
 import random
 import ./plan { Plan }
 import ./samples { in_letters, jumbled_job, lettered_job }
+import ./yard { Origin }
 
-// `moves` are pairs of stacks, as in "01 1c", where c is the cutter.
+// `moves` are pairs of stacks, as in "01 1c", where c is the cutter and t the first truck.
 fn without_stops(stacks: Str, cuts: Str, moves: Str, height: Int = 9) -> Text {
   job = lettered_job(stacks, cuts, height)
   var yard = copy job.stacks, lifts = List<Lift>()
+  var loads = job.trucks.map(truck => truck.load)
   for move in moves.words() {
-    from = Int(move[0] - '0')
-    plate = yard[from].pop() else panic("{move} starts at an empty stack")
+    from: Origin = if move[0] == 't' { :truck(0) } else { :stack(move[0] - '0') }
+    top = if from is :stack(at) { yard[at].pop() } else { loads[0].pop() }
+    plate = top else panic("{move} has no plate to lift")
     lifts.push(Lift {
       plate,
-      from: :stack(from),
+      from,
       to: if move[1] == 'c' { :cutter } else { :stack(move[1] - '0') },
     })
 
@@ -36,6 +39,11 @@ test "a plate still makes way for one that's too large to lie on it" {
 
 test "a plate still makes way if the stack would be too high with it" {
   expect without_stops("AB|CC|D", "A", "12 01 0c", height: 2) == "C:1>2 B:0>1 A:0>cut"
+}
+
+test "a delivered plate goes straight to its last stack, but not to the cutter" {
+  expect without_stops("A|", "(B)AB", "t0 01 0c 1c") == "B:t0>1 A:0>cut B:1>cut"
+  expect without_stops("|", "(B)B", "t0 01 1c") == "B:t0>1 B:1>cut"
 }
 
 test "any legal plan is still legal without its stops" (seed: u32) {

@@ -50,3 +50,6 @@ pub fn Job.kind_count(self) -> Int {
 
 // Returns the most plates that any stack starts with.
 pub fn Job.tallest(self) -> Int { @stacks.map(stack => stack.size).max() else 0 }
+
+// Returns how many plates the trucks bring.
+pub fn Job.delivery_count(self) -> Int { @trucks.sum(truck => truck.load.size) }
