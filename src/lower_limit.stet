@@ -3,12 +3,14 @@
 // Every cut takes one lift, so the question is how many more are needed. With identical plates that
 // depends on which stack serves which cut, so this uses a Lagrangian relaxation. Each cut offers a
 // price for its plate. Each stack then finds its cheapest way to dig, by itself, paying for every
-// plate that it sets aside and earning the price of every cut that it serves.
+// plate that it sets aside and earning the price of every cut that it serves. A delivered plate
+// counts as one that's set aside when its truck comes, so it can serve any cut from then on.
 //
 // A real plan is one such way for each stack, in which every price is earned exactly once. So
 // whatever the prices are, its extra lifts cost at least the prices plus the stacks' cheapest ways.
 // Adjusting the prices only makes that limit tighter.
-import ./plan { are_safe, sent_to_cutter, is_legal, no_plan_beats, stack_after }
+import ./plan { are_safe, is_legal, load_after, no_plan_beats, sent_to_cutter, stack_after }
+import ./truck_offers
 import ./yard { Job, Lift, Plate }
 
 part proofs/lower_limit
@@ -96,7 +98,7 @@ fn dig_alone(stack: [Plate], openings: [Opening], prices: [Int], edit offers: [I
 
 // The part of the cutting list that's priced. A limit for the start of the list holds for all of
 // it.
-data Horizon { cuts: Size, openings: List<List<Opening>>, steps_per_round: Int }
+data Horizon { cuts: Size, kind_count: Size, openings: List<List<Opening>>, steps_per_round: Int }
 
 // Takes in cuts until the list ends, or a round takes `max_steps`.
 fn Horizon.new(job: Job, max_steps: Int) -> Horizon {
@@ -140,11 +142,39 @@ fn Horizon.new(job: Job, max_steps: Int) -> Horizon {
     cuts += 1
   }
 
-  Horizon { cuts, openings, steps_per_round: steps + 20 * job.stacks.sum(stack => stack.size) + 1 }
+  plate_count = job.stacks.sum(stack => stack.size) + job.delivery_count()
+  Horizon {
+    cuts,
+    kind_count: holders.size,
+    openings,
+    steps_per_round: steps + 20 * plate_count + 1,
+  }
 }
 
-// Returns the extra lifts that these prices show to be needed, and how many plates each cut was
-// offered.
+// Returns the cost of unloading every truck, less the best price that each plate is in time for.
+fn unloading_cost(job: Job, kind_count: Size, prices: [Int]) -> Int {
+  proved require prices.size <= job.cuts.size
+  spec priced = priced_cuts(job.cuts, prices.size)
+  claim result == trucks_cost(job, [], 0, priced, prices)
+
+  var best_prices = List.filled(kind_count, 0), first_cut = prices.size, cost = 0
+  for at, truck in reverse job.trucks {
+    invariant cost == trucks_cost(job, [], at, priced, prices)
+
+    while first_cut > truck.cuts_before {
+      first_cut -= 1
+      kind = job.cuts[first_cut].kind
+      best_prices[kind] = max(best_prices[kind], prices[first_cut])
+    }
+
+    for plate in truck.load { cost += lift_cost - best_prices[plate.kind] }
+  }
+
+  cost
+}
+
+// Returns the extra lifts that these prices show to be needed, and how many plates the stacks
+// offered each cut.
 fn price_round(job: Job, horizon: Horizon, prices: [Int]) -> (Int, List<Int>) {
   proved require is_horizon_of(job, horizon) and prices.size == horizon.cuts
   claim no_plan_beats(job, job.cuts.size + result.0)
@@ -158,6 +188,7 @@ fn price_round(job: Job, horizon: Horizon, prices: [Int]) -> (Int, List<Int>) {
     cost += dig_alone(stack, horizon.openings[at], prices, edit offers)
   }
 
+  cost += unloading_cost(job, horizon.kind_count, prices)
   prove every lifts: List<Lift> {
     if is_legal(job, lifts) { cost <= (lifts.size - job.cuts.size) * lift_cost }
   } by {
@@ -169,17 +200,19 @@ fn price_round(job: Job, horizon: Horizon, prices: [Int]) -> (Int, List<Int>) {
 
 // More steps can give a tighter limit.
 pub fn lifts_needed(job: Job, steps: Int) -> Int {
-  // That the limit is usually well above the number of cuts is only tested.
-  claim no_plan_beats(job, result) and result >= job.cuts.size
+  // That the limit counts digging too is only tested.
+  claim no_plan_beats(job, result) and result >= job.cuts.size + job.delivery_count()
 
   horizon = Horizon.new(job, steps / min_rounds)
   rounds = (steps / horizon.steps_per_round).clamp(min_rounds, max_rounds)
   deepest_dig = job.tallest() * lift_cost
-  var prices = List.filled(horizon.cuts, 0), extra_lifts = 0
+  var prices = List.filled(horizon.cuts, 0), extra_lifts = job.delivery_count()
   var has_had_offer = List.filled(horizon.cuts, false)
   for round in 0..rounds {
-    (needed, offers) = price_round(job, horizon, prices)
+    trucks = truck_offers.share_out(job, horizon.kind_count, prices)
+    (needed, from_stacks) = price_round(job, horizon, trucks.prices)
     extra_lifts = max(extra_lifts, needed)
+    offers = List.filled_by(horizon.cuts, cut => from_stacks[cut] + Int(trucks.is_served[cut]))
     if offers.all(count => count == 1) { break }  // No prices can do better than these.
 
     lifts = first_change * (last_change / first_change).pow(F64(round) / F64(rounds))

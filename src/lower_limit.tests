@@ -1,6 +1,6 @@
 import random
 import ./exhaustive { fewest_lifts }
-import ./samples { lettered_job, tiny_job }
+import ./samples { lettered_job, tiny_job, with_and_without_trucks }
 
 fn limit_for(stacks: Str, cuts: Str) -> Int { lifts_needed(lettered_job(stacks, cuts), 1_000_000) }
 
@@ -29,19 +29,44 @@ test "hundreds of cuts can compete for the same plates" {
   expect lifts_needed(lettered_job("AB|".repeat(200), "A".repeat(200)), 20_000_000) == 400
 }
 
+test "each delivered plate takes a lift, whether or not it's wanted" {
+  expect limit_for("|", "(AB)()(C)") == 3
+  expect limit_for("|", "(AB)A") == 3
+}
+
+test "a delivery saves digging only if it comes in time" {
+  expect limit_for("ABBB|", "(A)A") == 2
+  expect limit_for("ABBB|", "A(A)") == 5
+  expect limit_for("ABBB|", "(C)A") == 5
+}
+
+test "a delivered plate saves digging for one cut only" {
+  expect limit_for("ABBB|ACCCCC", "(A)AA") == 6
+  expect limit_for("ABBB|ACCCCC", "(A)AAA") == 12
+}
+
+test "a load of identical plates doesn't hide the digging for another" {
+  load = "A".repeat(100)
+  expect limit_for("BCCC|", "({load}){load}B") == 204
+}
+
 test "no plan beats the limit, however few steps it gets" (seed: u32) {
-  job = tiny_job(seed)
-  fewest = fewest_lifts(job) else return
-  for steps in [0, 200, 1_000_000] { expect job.cuts.size <= lifts_needed(job, steps) <= fewest }
+  for job in with_and_without_trucks(tiny_job(seed), seed) {
+    fewest = fewest_lifts(job) else continue
+    for steps in [0, 200, 1_000_000] {
+      expect job.cuts.size + job.delivery_count() <= lifts_needed(job, steps) <= fewest
+    }
+  }
 }
 
 test "no plan beats the limit, whatever the prices" (seed: u32) {
-  job = tiny_job(seed)
-  fewest = fewest_lifts(job) else return
-  horizon = Horizon.new(job, 1000)
-  var rng = random.new(seed)
-  for _ in 0..50 {
-    prices = job.cuts.map(_ => rng.between(-2 * lift_cost, 6 * lift_cost))
-    expect job.cuts.size + price_round(job, horizon, prices).0 <= fewest
+  for job in with_and_without_trucks(tiny_job(seed), seed) {
+    fewest = fewest_lifts(job) else continue
+    horizon = Horizon.new(job, 1000)
+    var rng = random.new(seed)
+    for _ in 0..50 {
+      prices = job.cuts.map(_ => rng.between(-2 * lift_cost, 6 * lift_cost))
+      expect job.cuts.size + price_round(job, horizon, prices).0 <= fewest
+    }
   }
 }

@@ -1,6 +1,8 @@
 import ./exhaustive { fewest_lifts }
 import ./job_file
-import ./samples { in_letters, lettered_job, mixed_job, shop_job, tiny_job }
+import ./samples {
+  in_letters, lettered_job, mixed_job, shop_job, tiny_job, with_and_without_trucks,
+}
 
 const steps = 20_000_000
 
@@ -21,10 +23,11 @@ test "there can be a plan where the old module is stuck" {
 }
 
 test "a tiny job gets a shortest plan, or has none" (seed: u32) {
-  job = tiny_job(seed)
-  match fewest_lifts(job) {
-    some(fewest) => expect compare(job, steps).plan.lifts.size == fewest
-    none => expect compare(job, steps) fails NoPlan {}
+  for job in with_and_without_trucks(tiny_job(seed), seed) {
+    match fewest_lifts(job) {
+      some(fewest) => expect compare(job, steps).plan.lifts.size == fewest
+      none => expect compare(job, steps) fails NoPlan {}
+    }
   }
 }
 

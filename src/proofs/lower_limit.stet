@@ -96,6 +96,24 @@ spec fn yard_cost(job: Job, lifts: [Lift], count: Int, ahead: [Opening], prices:
     + least_cost(stack_after(job, lifts, count - 1), ahead, prices)
 }
 
+// What's left of the list once `count` cuts are made.
+spec fn cuts_after(priced: [Opening], count: Size) -> [Opening] {
+  priced[min(count, priced.size)..]
+}
+
+spec fn load_cost(load: [Plate], ahead: [Opening], prices: [Int]) -> Int {
+  load.sum(plate => lift_cost - best_price_for(plate.kind, ahead, prices))
+}
+
+// The total for the trucks from `first` on, as they stand after `lifts`.
+spec fn trucks_cost(job: Job, lifts: [Lift], first: Int, priced: [Opening], prices: [Int]) -> Int {
+  decreases job.trucks.size - first
+
+  truck = job.trucks.get(first) else return 0
+  load_cost(load_after(job, lifts, first), cuts_after(priced, truck.cuts_before), prices)
+    + trucks_cost(job, lifts, first + 1, priced, prices)
+}
+
 proof fn after_setting_aside(
   job: Job,
   lifts: [Lift],
