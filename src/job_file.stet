@@ -1,11 +1,16 @@
 // Reads the text that describes a job. README.md has the format.
 import unicode
-import ./yard { Job, Limits, Microns, Plate }
+import ./yard { Job, Limits, Microns, Plate, Truck }
 
 part proofs/job_file
 
-// A job, with the names that the shop gave to its kinds of plate and to its stacks.
-pub data NamedJob { job: Job, plate_names: List<Text>, stack_names: List<Text> }
+// A job, with the names that the shop gave to its kinds of plate, its stacks and its trucks.
+pub data NamedJob {
+  job: Job,
+  plate_names: List<Text>,
+  stack_names: List<Text>,
+  truck_names: List<Text> = [],
+}
 
 // `line` is none for a mistake in the file as a whole.
 pub data Mistake { line: Int?, problem: Problem }
@@ -18,9 +23,11 @@ pub type Problem =
   | bad_name(Text)
   | invisible_in_name(Char)
   | repeated(what: Text)
+  | shared_name(Text)
   | missing_limit(Text)
   | unknown_plate(Text)
   | shortage(name: Text, in_yard: Int)
+  | not_there(name: Text, cut: Int, next_truck: Text?)
 
 pub Mistake is Shown {
   fn text(self) -> Text {
@@ -31,7 +38,8 @@ pub Mistake is Shown {
 
 fn describe(problem: Problem) -> Text {
   match problem {
-    :unknown_line => "expected 'height:', 'overhang:', 'plate NAME:', 'stack NAME:' or 'cut:'"
+    :unknown_line =>
+      "expected 'height:', 'overhang:', 'plate NAME:', 'stack NAME:', 'truck NAME:' or 'cut:'"
     :odd_line_ending => "this comment runs into another line; end each line with LF or CR LF"
     :bad_distance(text) => "'{text}' isn't 0 to 1000000 millimeters, with at most 3 decimals"
     :bad_size => "expected LENGTH x WIDTH x THICKNESS, each above 0"
@@ -39,10 +47,14 @@ fn describe(problem: Problem) -> Text {
     :invisible_in_name(char) =>
       "a name has the invisible character U+{u32(char).hex(4).upper_ascii()}"
     :repeated(what) => "{what} is given twice"
+    :shared_name(name) => "{name} is the name of both a stack and a truck"
     :missing_limit(name) => "there's no '{name}:' line"
     :unknown_plate(name) => "no earlier line describes plate {name}"
     :shortage(name, in_yard) =>
       "the cutting list needs more of {name} than the {in_yard} in the yard"
+    :not_there(name, cut, some(truck)) =>
+      "cut {cut} needs {name}, but there's none until truck {truck} comes"
+    :not_there(name, cut, none) => "cut {cut} needs {name}, but there's none left"
   }
 }
 
@@ -94,6 +106,7 @@ type Draft {
   limits: Map<Text, Microns> = Map(),
   plates: Map<Text, Plate> = Map(),
   stacks: Map<Text, List<Plate>> = Map(),
+  trucks: Map<Text, Truck> = Map(),
   cuts: List<Plate> = [],
   lines: ProofOnly<List<List<u8>>> = proof_only([]),
 }
@@ -105,6 +118,9 @@ type Draft {
   claim every name, plate in @plates { is_plate_called(lines_for("plate", @lines), name, plate) }
   claim are_stacks_of(@lines, @stacks.entry_list().map(entry => entry.value))
   claim are_cuts_of(@lines, @cuts)
+  claim are_names_of(lines_for("truck", @lines), @trucks.entry_list().map(entry => entry.key))
+  claim are_trucks_of(@lines, @trucks.entry_list().map(entry => entry.value))
+  claim every name, _ in @trucks { not @stacks.has(name) }
 
 fn Draft.plates_named(self, names: Str) -> List<Plate> {
   claim if succeeds {
@@ -141,9 +157,16 @@ fn Draft.add(edit self, line: Str) {
     ["stack", name] => {
       check_name(name)
       if @stacks.has(name) { fail Problem.repeated("stack {name}") }
+      if @trucks.has(name) { fail Problem.shared_name(name) }
       plates = @plates_named(body)
       proof stacks_after(@lines, line, stacks, plates)
       @stacks[name] = plates
+    }
+    ["truck", name] => {
+      check_name(name)
+      if @trucks.has(name) { fail Problem.repeated("truck {name}") }
+      if @stacks.has(name) { fail Problem.shared_name(name) }
+      @trucks[name] = Truck { load: @plates_named(body), cuts_before: @cuts.size }
     }
     ["cut"] => {
       plates = @plates_named(body)
@@ -171,9 +194,30 @@ fn Draft.check_stock(self) {
     for plate in stack { in_yard[plate.kind] += 1 }
   }
 
+  if @trucks.any((_, truck) => not truck.load.is_empty()) { return @check_deliveries(in_yard) }
+
   for plate in @cuts { needed[plate.kind] += 1 }
   for name, plate in @plates {
     if needed[plate.kind] > in_yard[plate.kind] { fail Problem.shortage(name, in_yard[plate.kind]) }
+  }
+}
+
+// Follows the stock of each kind through the job, and fails at the first cut that finds none.
+fn Draft.check_deliveries(self, take in_yard: List<Int>) {
+  trucks = @trucks.values()
+  var come = 0
+  for cut, wanted in @cuts {
+    while trucks.get(come) is some(truck) and truck.cuts_before <= cut {
+      for plate in truck.load { in_yard[plate.kind] += 1 }
+      come += 1
+    }
+
+    in_yard[wanted.kind] -= 1
+    if in_yard[wanted.kind] >= 0 { continue }
+    next_truck = trucks[come..]
+      .find_where(truck => truck.load.has(wanted))
+      .map(later => @trucks.keys()[come + later])
+    fail Problem.not_there(@plates.keys()[wanted.kind], cut + 1, next_truck)
   }
 }
 
@@ -184,9 +228,15 @@ fn Draft.finish(self) -> NamedJob {
   overhang = @limits.get("overhang") else fail Problem.missing_limit("overhang")
   @check_stock()
   NamedJob {
-    job: Job { limits: Limits { height, overhang }, stacks: @stacks.values(), cuts: @cuts },
+    job: Job {
+      limits: Limits { height, overhang },
+      stacks: @stacks.values(),
+      cuts: @cuts,
+      trucks: @trucks.values(),
+    },
     plate_names: @plates.keys(),
     stack_names: @stacks.keys(),
+    truck_names: @trucks.keys(),
   }
 }
 

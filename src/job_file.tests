@@ -1,7 +1,7 @@
 import random
 import unicode
 import ./job_text { with_names, written }
-import ./samples { tiny_job }
+import ./samples { first_shortage, tiny_job, trucked, with_and_without_trucks }
 
 const sample = """
   # Monday
@@ -30,6 +30,41 @@ test "every kind of line is read" {
     plate_names: ["A", "B"],
     stack_names: ["north", "spare"],
   }
+}
+
+test "a truck comes after the cuts on the lines above it" {
+  named = parse(sample.replace("cut: B", "truck A: A B\ncut: B\ntruck idle:") + "\ntruck late: B")
+  [a, b] = named.job.stacks[0][..2] else panic("a slice of two has two plates")
+  expect named.truck_names == ["A", "idle", "late"]
+  expect named.job.trucks == [
+    Truck { load: [a, b], cuts_before: 0 },
+    Truck { load: [], cuts_before: 1 },
+    Truck { load: [b], cuts_before: 3 },
+  ]
+}
+
+test "a truck's name follows the rules for a stack's, and is its own" {
+  expect mistake_in("truck cutter:") == "line 1: 'cutter' can't be used as a name"
+  expect parse("truck mill\u{200b}:") fails Mistake { line: 1, problem: :invisible_in_name(_) }
+  expect mistake_in("truck mill:\ntruck mill:") == "line 2: truck mill is given twice"
+  expect mistake_in(each("truck mill:\nstack mill:", "stack mill:\ntruck mill:"))
+    == "line 2: mill is the name of both a stack and a truck"
+}
+
+expect mistake_in("truck mill: C") == "line 1: no earlier line describes plate C"
+
+expect mistake_in(each("truck: A", "truck from mill: A"))
+  == "line 1: expected 'height:', 'overhang:', 'plate NAME:', 'stack NAME:', 'truck NAME:' or 'cut:'"
+
+test "a plate that isn't there for its cut is named, with the next truck that brings one" {
+  used_up = "{sample}\ntruck early: B\ncut: B B A\ntruck other: A\n"
+  expect mistake_in(used_up) == "cut 5 needs B, but there's none left"
+  expect mistake_in("{used_up}truck next: B A\ntruck last: B")
+    == "cut 5 needs B, but there's none until truck next comes"
+}
+
+test "an empty truck doesn't change the message for a shortage" {
+  expect mistake_in("{sample}\ntruck idle:\ncut: B A") == mistake_in("{sample}\ncut: B A")
 }
 
 test "plates of one size with different names are different plates" {
@@ -110,8 +145,10 @@ fn plate_times(plate: Plate, factor: Int) -> Plate {
 }
 
 test "any job is read back as it was written, however the file is laid out" (seed: u32) {
-  named = with_names(enlarged(tiny_job(seed), seed), seed)
-  expect parse(written(named, seed)) == named
+  for job in with_and_without_trucks(enlarged(tiny_job(seed), seed), seed) {
+    named = with_names(job, seed)
+    expect parse(written(named, seed)) == named
+  }
 }
 
 // These are all of the characters at which Unicode says that a line must break.
@@ -139,6 +176,25 @@ test "a job is refused for a shortage only if the yard has too few" (seed: u32) 
     name = named.plate_names[extra.kind]
     expect mistake_in(written(named, seed))
       == "the cutting list needs more of {name} than the {in_yard} in the yard"
+  }
+}
+
+test "a job with trucks is refused just if a plate isn't there for its cut" (seed: u32) {
+  on_time = trucked(tiny_job(seed), seed)
+  if on_time.delivery_count() == 0 { return }
+  var job = copy on_time, rng = random.new(seed)
+  rng.shuffle(edit job.cuts)
+  named = with_names(job, seed)
+  match first_shortage(job) {
+    none => expect parse(written(named, seed)) == named
+    some(cut) => {
+      wanted = job.cuts[cut]
+      truck = job.trucks.find_where(truck => truck.cuts_before > cut and truck.load.has(wanted))
+        else panic("the job has enough plates in all")
+      (name, truck_name) = (named.plate_names[wanted.kind], named.truck_names[truck])
+      expect mistake_in(written(named, seed))
+        == "cut {cut + 1} needs {name}, but there's none until truck {truck_name} comes"
+    }
   }
 }
 

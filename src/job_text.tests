@@ -5,14 +5,16 @@ import ./yard { Job, Plate }
 
 // Some of these look like keywords, numbers or arrows, and some aren't one column for each byte.
 const names: List<Text> = [
-  "A", "a", "x", "7", "cut", "stack", "->", "S355-J2", "Stoß", "鋼板", "Cutter",
+  "A", "a", "x", "7", "cut", "stack", "truck", "->", "S355-J2", "Stoß", "鋼板", "Cutter",
 ]
 
-// Gives a small job drawn names, which a plate and a stack may share.
+// Gives a small job drawn names, which a plate may share with a stack or a truck.
 pub fn with_names(job: Job, seed: u32) -> NamedJob {
   var rng = random.new(seed)
   plate_names = rng.sample(names, job.kind_count())
-  NamedJob { job, plate_names, stack_names: rng.sample(names, job.stacks.size) }
+  var stack_names = rng.sample(names, job.stacks.size + job.trucks.size)
+  truck_names = stack_names.split_off(job.stacks.size)
+  NamedJob { job, plate_names, stack_names, truck_names }
 }
 
 fn millimeters(microns: Int) -> Text {
@@ -23,16 +25,35 @@ fn millimeters(microns: Int) -> Text {
   }
 }
 
+pub fn plate_of_kind(job: Job, kind: Size) -> Plate? {
+  piles = job.stacks + job.trucks.map(truck => truck.load)
+  piles.flat_map(pile => pile).first_where(plate => plate.kind == kind)
+}
+
 fn plate_line(named: NamedJob, kind: Size) -> Text {
   unused = Plate { kind, length: 1, width: 1, thickness: 1 }
-  plate =
-    named.job.stacks.flat_map(stack => stack).first_where(plate => plate.kind == kind) else unused
+  plate = plate_of_kind(named.job, kind) else unused
   sides = [plate.length, plate.width, plate.thickness].map(side => millimeters(side))
   "plate {named.plate_names[kind]}:~{sides.join("~x~")}"
 }
 
 fn listed(named: NamedJob, plates: [Plate]) -> Text {
   plates.map(plate => named.plate_names[plate.kind]).join(" ~")
+}
+
+fn cut_lines(named: NamedJob, cuts: [Plate], per_line: Size) -> List<Text> {
+  cuts.chunks(per_line).map(some_cuts => "cut~:~{listed(named, some_cuts)}")
+}
+
+fn cuts_and_trucks(named: NamedJob, cuts_per_line: Size) -> List<Text> {
+  var lines = List<Text>(), done = 0
+  for at, truck in named.job.trucks {
+    lines.append(cut_lines(named, named.job.cuts[done..truck.cuts_before], cuts_per_line))
+    lines.push("truck ~{named.truck_names[at]}~:~{listed(named, truck.load)}")
+    done = truck.cuts_before
+  }
+
+  lines + cut_lines(named, named.job.cuts[done..], cuts_per_line)
 }
 
 // A `~` in these lines marks a place for optional spaces.
@@ -43,9 +64,9 @@ fn statements(named: NamedJob, edit rng: random.Rng) -> List<Text> {
   })
 
   var next_line = 0
-  for cuts in job.cuts.chunks(rng.between(1, 4)) {
+  for line in cuts_and_trucks(named, rng.between(1, 4)) {
     next_line = rng.between(next_line, lines.size)
-    lines.insert(next_line, "cut~:~{listed(named, cuts)}")
+    lines.insert(next_line, line)
     next_line += 1
   }
 

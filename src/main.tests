@@ -1,11 +1,11 @@
 // These tests run the real main, and the real C code, on a simulated machine.
 import server/scenarios { CommandResult, run_command }
 import ./exhaustive { fewest_lifts }
-import ./job_text { with_names, written }
+import ./job_text { plate_of_kind, with_names, written }
 import ./old_model { modeled_plan }
 import ./old_module { OldModule }
 import ./plan { Plan }
-import ./samples { tiny_job }
+import ./samples { tiny_job, trucked }
 import ./yard { Lift }
 
 const monday = """
@@ -149,16 +149,18 @@ fn read_lift(named: job_file.NamedJob, number: Int, line: Str) -> Lift {
   expect shown_number == "{number}"
   kind = position(named.plate_names, name)
   Lift {
-    plate: named.job.stacks.flat_map(stack => stack).first_where(plate => plate.kind == kind)
-      else panic("the yard has no {name}"),
-    from: :stack(position(named.stack_names, from)),
+    plate: plate_of_kind(named.job, kind) else panic("the job has no {name}"),
+    from: match named.truck_names.find_where(known => known == from) {
+      some(truck) => :truck(truck)
+      none => :stack(position(named.stack_names, from))
+    },
     to: if to == "cutter" { :cutter } else { :stack(position(named.stack_names, to)) },
   }
 }
 
 test "a drawn job's printed plan can be followed, and leaves the printed stacks" (seed: u32)
     with scenarios {
-  named = with_names(tiny_job(seed), seed)
+  named = with_names(each(tiny_job(seed), trucked(tiny_job(seed), seed)), seed)
   with_tool(() => {
     result = run_command("--effort 1", input: written(named, seed))
     fewest = fewest_lifts(named.job) else {
@@ -177,7 +179,7 @@ test "a drawn job's printed plan can be followed, and leaves the printed stacks"
     expect counts.lines()[1] == match modeled_plan(named.job) {
       :finished(old_lifts) => "old module:  {old_lifts.size}"
       :stuck(:cut(at)) => "old module:  stuck at cut {at + 1} of {named.job.cuts.size}"
-      :stuck(:truck(_)) => panic("a job file has no trucks yet")
+      :stuck(:truck(at)) => "old module:  stuck at truck {named.truck_names[at]}"
     }
 
     expect stacks.lines().size == plan.final_stacks.size + 1

@@ -3,7 +3,7 @@ import unicode
 import ./job_file { NamedJob }
 import ./plan { Plan }
 import ./planner { Comparison }
-import ./yard { Lift, Plate }
+import ./yard { Lift, Origin, Plate }
 
 part proofs/report
 
@@ -18,8 +18,11 @@ fn lift_rows(names: NamedJob, plan: Plan) -> List<List<Text>> {
       :cutter => "cutter"
     }
 
-    :stack(origin) = lift.from else panic("a job file has no trucks yet")
-    from = names.stack_names[origin]
+    from = match lift.from {
+      :stack(at) => names.stack_names[at][..]
+      :truck(at) => names.truck_names[at][..]
+    }
+
     rows.push(["{step + 1}", names.plate_names[lift.plate.kind], from, "-> {to}"])
   }
 
@@ -50,15 +53,15 @@ fn final_stacks(names: NamedJob, plan: Plan) -> Text {
   text
 }
 
-fn counts(comparison: Comparison) -> Text {
-  claim result == "Number of lifts\n" + count_lines(comparison)
+fn counts(names: NamedJob, comparison: Comparison) -> Text {
+  claim result == "Number of lifts\n" + count_lines(names, comparison)
 
   new_count = comparison.plan.lifts.size
   verdict = if new_count == comparison.lower_limit { ", the fewest possible" } else { "" }
   old_count = match comparison.old_plan {
     :finished(old_lifts) => "{old_lifts.size}"
     :stuck(:cut(at)) => "stuck at cut {at + 1} of {comparison.plan.job.cuts.size}"
-    :stuck(:truck(_)) => panic("a job file has no trucks yet")
+    :stuck(:truck(at)) => "stuck at truck {names.truck_names[at]}"
   }
 
   """
@@ -80,7 +83,8 @@ pub fn text(names: NamedJob, comparison: Comparison) -> Text {
       + "\nFinal stacks, from the ground up\n"
       + stack_lines(names, comparison.plan.final_stacks)
       + "\nNumber of lifts\n"
-      + count_lines(comparison)
+      + count_lines(names, comparison)
 
-  "{lifts(names, comparison.plan)}\n{final_stacks(names, comparison.plan)}\n{counts(comparison)}"
+  plan = comparison.plan
+  "{lifts(names, plan)}\n{final_stacks(names, plan)}\n{counts(names, comparison)}"
 }

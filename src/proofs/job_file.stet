@@ -20,7 +20,7 @@ spec fn is_understood(line: [u8]) -> Bool {
   head = head_of(line)
   line.has(':')
     and ((head.size == 1 and (head[0] == "height" or head[0] == "overhang" or head[0] == "cut"))
-      or (head.size == 2 and (head[0] == "plate" or head[0] == "stack")))
+      or (head.size == 2 and (head[0] == "plate" or head[0] == "stack" or head[0] == "truck")))
 }
 
 spec fn is_distance(text: [u8], microns: Int) -> Bool {
@@ -80,6 +80,25 @@ spec fn are_cuts_of(lines: [[u8]], cuts: [Plate]) -> Bool {
   are_plates_called(lines_for("plate", lines), names_to_cut(lines), cuts)
 }
 
+// For each `truck` line, how many plates the `cut` lines above it ask for.
+spec fn cuts_above_trucks(lines: [[u8]]) -> [Int] {
+  claim result.size == lines_for("truck", lines).size
+
+  last = lines.last() else return []
+  above = lines[..lines.size - 1]
+  cuts_above_trucks(above)
+    + if head_of(last).first() == "truck" { [names_to_cut(above).size] } else { [] }
+}
+
+spec fn are_trucks_of(lines: [[u8]], trucks: [Truck]) -> Bool {
+  opaque
+  truck_lines = lines_for("truck", lines)
+  trucks.size == truck_lines.size and every at, truck in trucks {
+    are_plates_called(lines_for("plate", lines), body_of(truck_lines[at]).word_list(), truck.load)
+      and truck.cuts_before == cuts_above_trucks(lines)[at]
+  }
+}
+
 // The job holds all that these lines say, and nothing else.
 pub spec fn describes(lines: [[u8]], named: NamedJob) -> Bool {
   (every line in lines { is_understood(line) })
@@ -89,6 +108,9 @@ pub spec fn describes(lines: [[u8]], named: NamedJob) -> Bool {
     and are_names_of(lines_for("stack", lines), named.stack_names)
     and are_stacks_of(lines, named.job.stacks)
     and are_cuts_of(lines, named.job.cuts)
+    and are_names_of(lines_for("truck", lines), named.truck_names)
+    and are_trucks_of(lines, named.job.trucks)
+    and every name in named.truck_names { not named.stack_names.has(name) }
 }
 
 spec fn is_limit_so_far(limit_lines: [[u8]], limit: Microns?) -> Bool {

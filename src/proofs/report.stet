@@ -9,12 +9,22 @@ spec fn stack_name(names: NamedJob, at: Int) -> [u8] {
   if names.stack_names.get(at) is some(name) { name.bytes } else { [] }
 }
 
+spec fn truck_name(names: NamedJob, at: Int) -> [u8] {
+  if names.truck_names.get(at) is some(name) { name.bytes } else { [] }
+}
+
+spec fn origin_name(names: NamedJob, origin: Origin) -> [u8] {
+  match origin {
+    :stack(at) => stack_name(names, at)
+    :truck(at) => truck_name(names, at)
+  }
+}
+
 spec fn is_row_for(names: NamedJob, number: Int, lift: Lift, row: [Text]) -> Bool {
   row.size == 4
     and row[0] == signed_decimal(number)
     and row[1] == plate_name(names, lift.plate)
-    and lift.from is :stack(from)
-    and row[2] == stack_name(names, from)
+    and row[2] == origin_name(names, lift.from)
     and if lift.to is :stack(at) {
       row[3] == "-> " + stack_name(names, at)
     } else {
@@ -37,13 +47,13 @@ spec fn stack_lines(names: NamedJob, stacks: [List<Plate>]) -> [u8] {
     + "\n"
 }
 
-spec fn count_lines(comparison: Comparison) -> [u8] {
+spec fn count_lines(names: NamedJob, comparison: Comparison) -> [u8] {
   plan = comparison.plan
   old_count = match comparison.old_plan {
     :finished(lifts) => signed_decimal(lifts.size)
     :stuck(:cut(at)) =>
       "stuck at cut " + signed_decimal(at + 1) + " of " + signed_decimal(plan.job.cuts.size)
-    :stuck(:truck(_)) => []
+    :stuck(:truck(at)) => "stuck at truck " + truck_name(names, at)
   }
 
   verdict: [u8] = if plan.lifts.size == comparison.lower_limit {
