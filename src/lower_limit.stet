@@ -218,10 +218,17 @@ pub fn lifts_needed(job: Job, steps: Int) -> Int {
     lifts = first_change * (last_change / first_change).pow(F64(round) / F64(rounds))
     change = (lifts * F64(lift_cost)).to_int() else panic("a change is a small number")
     for cut, count in offers {
-      if count > 0 { has_had_offer[cut] = true }
+      if from_stacks[cut] > 0 {
+        (has_had_offer[cut], prices[cut]) = (true, trucks.prices[cut])
+      }
 
-      // Until its first offer, a price grows faster and faster, since its plates may lie very deep.
-      if not has_had_offer[cut] and prices[cut] < deepest_dig { prices[cut] += prices[cut] / 2 }
+      // Until a stack's first offer, a price grows faster and faster, since its plates may lie very
+      // deep. A truck's offer doesn't stop that, or the cuts that compete for a load would only
+      // rise one at a time.
+      if not has_had_offer[cut] and prices[cut] < deepest_dig {
+        prices[cut] += prices[cut] / 2 + change * Int(trucks.is_served[cut])
+      }
+
       prices[cut] += change * (1 - count)
     }
   }

@@ -1,6 +1,7 @@
 import random
 import ./exhaustive { fewest_lifts }
-import ./samples { lettered_job, tiny_job, with_and_without_trucks }
+import ./samples { crowded_job, lettered_job, tiny_job, with_and_without_trucks }
+import ./yard { Truck }
 
 fn limit_for(stacks: Str, cuts: Str) -> Int { lifts_needed(lettered_job(stacks, cuts), 1_000_000) }
 
@@ -48,6 +49,17 @@ test "a delivered plate saves digging for one cut only" {
 test "a load of identical plates doesn't hide the digging for another" {
   load = "A".repeat(100)
   expect limit_for("BCCC|", "({load}){load}B") == 204
+}
+
+test "digging is counted when a large load is one plate short" {
+  load = "A".repeat(100)
+  expect limit_for("A{"B".repeat(14)}|", "({load}){load}A") == 215
+}
+
+test "a truck that comes too late to help adds just its plates to the limit" (seed: u32) {
+  job = crowded_job(seed)
+  late = Job { ..job, trucks: [Truck { load: job.cuts, cuts_before: job.cuts.size }] }
+  expect lifts_needed(late, 100_000_000) == lifts_needed(job, 100_000_000) + job.cuts.size
 }
 
 test "no plan beats the limit, however few steps it gets" (seed: u32) {
