@@ -1,8 +1,8 @@
 // Takes the needless stops out of a plan.
 //
 // Where the rule of thumb is stuck, the search wanders until it finds a way on, and its plan has
-// every turn that it took. A plate needn't stop on a stack if it could spend that time on the one
-// that it came from, or on the one that it goes to next.
+// every turn that it took. A plate needn't stop on a stack if it could spend that time on the stack
+// or truck that it came from, or on the stack that it goes to next.
 import ./yard { Job, Lift, Limits, Plate }
 
 // A plan that's being shortened, from its first step to its last.
@@ -71,6 +71,13 @@ fn Sweep.could_hold(self, at: Size, plate: Plate, step: Size) -> Bool {
   plates_on_it == 0 or departure is none
 }
 
+// Returns whether these steps only move plates between stacks, so that a truck could wait for them.
+fn Sweep.only_rearranges(self, start: Size, end: Size) -> Bool {
+  @lifts[start..end].all(
+    kept => kept is not some(Lift { from: :truck(_), .. } | Lift { to: :cutter, .. })
+  )
+}
+
 // Takes out the lift at `step`, so that the plate's next lift starts where this one did.
 fn Sweep.leave_in_place(edit self, step: Size, from: Size) {
   @lifts[step] = none
@@ -89,7 +96,6 @@ fn Sweep.advance(edit self, step: Size) {
   var lift = @lifts[step] else return
   if lift.from is :stack(from) { @heights[from] -= lift.plate.thickness }
   while lift.to is :stack(_) {
-    // A plate can't wait on its truck.
     if lift.from is :stack(from) and @could_hold(from, lift.plate, step) {
       @leave_in_place(step, from)
       @heights[from] += lift.plate.thickness
@@ -99,6 +105,12 @@ fn Sweep.advance(edit self, step: Size) {
     next = @next_lifts[step] else break
     onward = @lift_at(next)
     :stack(to) = onward.to else break
+    if lift.from is :truck(_) and @only_rearranges(step + 1, next) {
+      @lifts[step] = none
+      @lifts[next] = Lift { ..onward, from: lift.from }
+      return
+    }
+
     if not @could_hold(to, lift.plate, step) { break }
     lift.to = onward.to
     @lifts[step] = lift

@@ -1,7 +1,7 @@
 import random
 import ./plan { Plan }
 import ./samples { in_letters, jumbled_job, lettered_job }
-import ./yard { Origin }
+import ./yard { Origin, Truck }
 
 // `moves` are pairs of stacks, as in "01 1c", where c is the cutter and t the first truck.
 fn without_stops(stacks: Str, cuts: Str, moves: Str, height: Int = 9) -> Text {
@@ -46,13 +46,31 @@ test "a delivered plate goes straight to its last stack, but not to the cutter" 
   expect without_stops("|", "(B)B", "t0 01 1c") == "B:t0>1 B:1>cut"
 }
 
+test "a delivered plate waits on its truck while room is made, but not for a cut or another plate" {
+  expect without_stops("c|A|", "(B)A", "t1 02 10 1c") == "c:0>2 B:t0>0 A:1>cut"
+  expect without_stops("c|A", "(B)cA", "t1 0c 10 1c") == "B:t0>1 c:0>cut B:1>0 A:1>cut"
+  expect without_stops("c|A|", "(dB)A", "t1 t2 02 10 1c") == "B:t0>1 d:t0>2 c:0>2 B:1>0 A:1>cut"
+}
+
 test "any legal plan is still legal without its stops" (seed: u32) {
   job = jumbled_job(seed)
   var rng = random.new(seed), stacks = copy job.stacks
-  var lifts = List<Lift>(), cuts = List<Plate>()
+  var lifts = List<Lift>(), cuts = List<Plate>(), trucks = List<Truck>()
+  has_trucks = each(false, true)
   for _ in 0..400 {
     (from, to) = (rng.below(stacks.size), rng.below(stacks.size))
     plate = stacks[from].last() else continue
+    if has_trucks and rng.below(8) == 0 and job.limits.allow(plate, stacks[to]) {
+      if trucks.last()?.cuts_before != cuts.size {
+        trucks.push(Truck { load: [], cuts_before: cuts.size })
+      }
+
+      trucks[trucks.size - 1].load.insert(0, plate)
+      stacks[to].push(plate)
+      lifts.push(Lift { plate, from: :truck(trucks.size - 1), to: :stack(to) })
+      continue
+    }
+
     if rng.below(20) == 0 {
       cuts.push(plate)
       lifts.push(Lift { plate, from: :stack(from), to: :cutter })
@@ -66,6 +84,6 @@ test "any legal plan is still legal without its stops" (seed: u32) {
     _ = stacks[from].pop()
   }
 
-  wandered = Job { ..job, cuts }
+  wandered = Job { ..job, cuts, trucks }
   expect Plan.checked(wandered, shortened(wandered, lifts)) is not none
 }
