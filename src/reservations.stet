@@ -2,7 +2,8 @@
 //
 // A plate obstructs if one beneath it is due sooner, and each obstruction costs at least one lift.
 // So this looks for the choice with the fewest obstructions, by simulated annealing. A delivered
-// plate is never an obstruction here, since its stack is still to be chosen.
+// plate has no stack yet. It counts as an obstruction if no cut takes it, since it then stays on
+// top of something.
 import random
 import ./yard { Job }
 
@@ -127,13 +128,20 @@ fn Reservations.may_trade(self, job: Job, first: Place, second: Place) -> Bool {
     and first_cut_for(job, second) <= @dues[first.stack][first.level]
 }
 
-fn Reservations.obstructions_in(self, job: Job, stack: Size) -> Int {
-  if stack < job.stacks.size { obstructions(@dues[stack]) } else { 0 }
+// Counts the obstructions that depend on what this plate is reserved for.
+fn Reservations.obstructions_near(self, job: Job, place: Place) -> Int {
+  dues = @dues[place.stack][..]
+  if place.stack < job.stacks.size {
+    obstructions(dues)
+  } else {
+    Int(dues[place.level] == never_due)
+  }
 }
 
 fn Reservations.obstructions_around(self, job: Job, first: Place, second: Place) -> Int {
-  count = @obstructions_in(job, first.stack)
-  if second.stack == first.stack { count } else { count + @obstructions_in(job, second.stack) }
+  count = @obstructions_near(job, first)
+  if second.stack == first.stack and first.stack < job.stacks.size { return count }
+  count + @obstructions_near(job, second)
 }
 
 fn Reservations.anneal(edit self, job: Job, steps: Int, edit rng: random.Rng) {

@@ -27,6 +27,10 @@ test "a delivered plate is chosen over a buried one, if it comes in time" {
   expect chosen(lettered_job("B", "A(A)")) is none
 }
 
+test "a delivered plate is chosen over one on top, so that it isn't left in the way" {
+  expect chosen(lettered_job("A", "(A)A")) == [[never_due], [0]]
+}
+
 test "each cut gets exactly one plate, of the right kind, that has come by then" (seed: u32) {
   for job in with_and_without_trucks(tiny_job(seed), seed) {
     dues = chosen(job) else panic("a tiny job has enough plates")
