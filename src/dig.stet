@@ -1,6 +1,6 @@
 // A job that's partly done, and a rule of thumb that finishes it quickly.
 import ./reservations { Due, Place, never_due }
-import ./yard { Destination, Job, Lift, Limits, Origin, Plate }
+import ./yard { Destination, Job, Lift, Limits, Plate }
 
 // Sums up a stack, so that trying a plate on it doesn't need a look at each plate beneath.
 data Surface { headroom: Int, max_length: Int, max_width: Int, soonest: Due }
@@ -33,7 +33,8 @@ data Layer { plate: Plate, due: Due, beneath: Surface }
 // A plate that a truck brings.
 data Delivery { plate: Plate, due: Due, truck: Size }
 
-pub data Move { from: Origin, to: Destination }
+// `from` is a stack, or one past the last for the waiting truck.
+pub data Move { from: Size, to: Destination }
 
 pub type Dig {
   job: Frozen<Job>,
@@ -70,11 +71,13 @@ pub fn Dig.new(job: Job, dues: [List<Due>]) -> Dig {
 // Counts the cuts that are still to be made, and the plates that are still to be unloaded.
 pub fn Dig.work_left(self) -> Int { @job.cuts.size - @cuts_made + @deliveries.size - @unloaded }
 
-// Returns the top plate of the truck that's waiting, if one is.
-fn Dig.waiting(self) -> Delivery? {
-  next = try @deliveries.get(@unloaded)
-  if @job.trucks[next.truck].cuts_before <= @cuts_made { next } else { none }
+fn Dig.truck_bay(self) -> Size { @stacks.size }
+
+fn Dig.is_truck_waiting(self) -> Bool {
+  @deliveries.get(@unloaded) is some(next) and @job.trucks[next.truck].cuts_before <= @cuts_made
 }
+
+fn Dig.is_cut_next(self) -> Bool { @cuts_made < @job.cuts.size and not @is_truck_waiting() }
 
 fn Dig.set_down(edit self, at: Size, plate: Plate, due: Due) {
   beneath = @surfaces[at]
@@ -82,26 +85,33 @@ fn Dig.set_down(edit self, at: Size, plate: Plate, due: Due) {
   @surfaces[at] = beneath.after(plate, due, @job.limits)
 }
 
-fn Dig.pick_up(edit self, at: Size) {
+fn Dig.pick_up(edit self, at: Size) -> Layer {
   layer = @stacks[at].pop() else panic("a move starts at a stack that has a plate")
   @surfaces[at] = layer.beneath
+  layer
 }
 
 fn Dig.make(edit self, move: Move) {
-  (plate, due) = @top(move.from)
-  match move.from {
-    :stack(from) => @pick_up(from)
-    :truck(_) => @unloaded += 1
-  }
+  if move.from == @truck_bay() { return @unload(move.to) }
 
-  @lifts.push(Lift { plate, from: move.from, to: move.to })
+  layer = @pick_up(move.from)
+  @lifts.push(Lift { plate: layer.plate, from: :stack(move.from), to: move.to })
   match move.to {
-    :stack(to) => @set_down(to, plate, due)
-    :cutter => @cuts_made += 1
+    :stack(to) => @set_down(to, layer.plate, layer.due)
+    :cutter => {
+      @cuts_made += 1
+      if @is_cut_next() { @reconsider() }
+    }
   }
+}
 
-  is_progress = move.from is :truck(_) or move.to is :cutter
-  if is_progress and @work_left() > 0 and @waiting() is none { @reconsider() }
+fn Dig.unload(edit self, to: Destination) {
+  :stack(at) = to else panic("a delivered plate goes onto a stack")
+  next = @deliveries[@unloaded]
+  @lifts.push(Lift { plate: next.plate, from: :truck(next.truck), to })
+  @set_down(at, next.plate, next.due)
+  @unloaded += 1
+  if @is_cut_next() { @reconsider() }
 }
 
 // Returns the stack that holds the plate for the next cut. No truck may be waiting.
@@ -143,11 +153,12 @@ fn Dig.obstructions(self, at: Size) -> Int {
 fn Dig.reconsider(edit self) {
   reserved = @reserved()
   kind = @job.cuts[@cuts_made].kind
-  var best = reserved
+  var best = reserved, best_depth = @depth(reserved)
   for at, stack in @stacks {
-    shallower = stack.last_items(@depth(best))
+    shallower = stack.last_items(best_depth)
     if shallower.find_last_where(layer => layer.plate.kind == kind) is some(found) {
       best = Place { stack: at, level: stack.size - shallower.size + found }
+      best_depth = @depth(best)
     }
   }
 
@@ -158,8 +169,11 @@ fn Dig.reconsider(edit self) {
 }
 
 // Returns the top plate of a stack or of the waiting truck, and when it's due.
-fn Dig.top(self, from: Origin) -> (Plate, Due) {
-  :stack(at) = from else return (@deliveries[@unloaded].plate, @deliveries[@unloaded].due)
+fn Dig.top(self, at: Size) -> (Plate, Due) {
+  if at == @truck_bay() {
+    return (@deliveries[@unloaded].plate, @deliveries[@unloaded].due)
+  }
+
   layer = @stacks[at][@stacks[at].size - 1]
   (layer.plate, layer.due)
 }
@@ -172,12 +186,12 @@ fn placing_rank(due: Due, surface: Surface) -> (Bool, Int, Int) {
   (buries, if buries { -surface.soonest } else { surface.soonest }, surface.max_length)
 }
 
-// Returns the best place for the top plate of `from`, apart from `avoided`.
-fn Dig.best_place(self, from: Origin, avoided: Origin) -> Size? {
+// Returns the best place for the top plate of `from`, apart from the stack `avoided`.
+fn Dig.best_place(self, from: Size, avoided: Size) -> Size? {
   (plate, due) = @top(from)
   var best: Size? = none, best_rank = (true, Int.max_value(), 0)
   for at, surface in @surfaces {
-    if not surface.takes(plate) or from == :stack(at) or avoided == :stack(at) { continue }
+    if at == from or at == avoided or not surface.takes(plate) { continue }
     rank = placing_rank(due, surface)
     if rank < best_rank { (best, best_rank) = (at, rank) }
   }
@@ -186,11 +200,11 @@ fn Dig.best_place(self, from: Origin, avoided: Origin) -> Size? {
 }
 
 // Returns the stack that has to lose the fewest plates before it can take the top one of `source`.
-fn Dig.easiest_to_clear(self, source: Origin) -> Size? {
+fn Dig.easiest_to_clear(self, source: Size) -> Size? {
   (plate, _) = @top(source)
   var best: Size? = none, fewest = Int.max_value()
   for at, stack in @stacks {
-    if source == :stack(at) { continue }
+    if at == source { continue }
     level = stack.find_last_where(layer => layer.beneath.takes(plate)) else continue
     if stack.size - level < fewest { (best, fewest) = (at, stack.size - level) }
   }
@@ -202,8 +216,8 @@ fn Dig.easiest_to_clear(self, source: Origin) -> Size? {
 // makes a cut, unloads a plate, uncovers the next one, or leaves fewer plates to clear before it
 // can do that.
 fn Dig.obvious_move(self) -> Move? {
-  source: Origin = if @waiting() is some(next) { :truck(next.truck) } else { :stack(@source()) }
-  if source is :stack(_) and @top(source).1 == @cuts_made {
+  source = if @is_truck_waiting() { @truck_bay() } else { @source() }
+  if source != @truck_bay() and @top(source).1 == @cuts_made {
     return Move { from: source, to: :cutter }
   }
 
@@ -211,7 +225,7 @@ fn Dig.obvious_move(self) -> Move? {
     return Move { from: source, to: :stack(to) }
   }
 
-  cleared = Origin.stack(try @easiest_to_clear(source))
+  cleared = try @easiest_to_clear(source)
   Move { from: cleared, to: :stack(try @best_place(cleared, avoided: source)) }
 }
 
@@ -224,11 +238,11 @@ pub fn Dig.finish(edit self) {
 pub type Choice = move(Move) | stand_in(Place)
 
 // Returns the stacks that can take the top plate of `from`, best first.
-fn Dig.places(self, from: Origin) -> List<Size> {
+fn Dig.places(self, from: Size) -> List<Size> {
   (plate, due) = @top(from)
   var places = List<Size>()
   for at, surface in @surfaces {
-    if from != :stack(at) and surface.takes(plate) { places.push(at) }
+    if at != from and surface.takes(plate) { places.push(at) }
   }
 
   places.sorted_by(at => placing_rank(due, @surfaces[at]))
@@ -247,7 +261,7 @@ fn Dig.stand_ins(self) -> List<Place> {
 }
 
 // Adds the moves to the `count` best places for the top plate of `from`.
-fn Dig.add_moves(self, from: Origin, count: Size, edit choices: List<Choice>) {
+fn Dig.add_moves(self, from: Size, count: Size, edit choices: List<Choice>) {
   for to in @places(from).first_items(count) {
     choices.push_unique(:move(Move { from, to: :stack(to) }))
   }
@@ -258,8 +272,8 @@ fn Dig.add_moves(self, from: Origin, count: Size, edit choices: List<Choice>) {
 pub fn Dig.choices(self, breadth: Size) -> List<Choice> {
   var choices = List<Choice>()
   if @obvious_move() is some(move) { choices.push(:move(move)) }
-  if @waiting() is some(next) {
-    @add_moves(:truck(next.truck), breadth, edit choices)
+  if @is_truck_waiting() {
+    @add_moves(@truck_bay(), breadth, edit choices)
   } else {
     for place in @stand_ins().first_items(breadth) { choices.push(:stand_in(place)) }
   }
@@ -269,9 +283,7 @@ pub fn Dig.choices(self, breadth: Size) -> List<Choice> {
     .filled_by(@stacks.size, at => at)
     .filter(at => not @stacks[at].is_empty())
     .sorted_by(at => @surfaces[at].soonest)
-  for rank, from in origins.first_items(breadth) {
-    @add_moves(:stack(from), breadth - rank, edit choices)
-  }
+  for rank, from in origins.first_items(breadth) { @add_moves(from, breadth - rank, edit choices) }
 
   choices
 }
