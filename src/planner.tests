@@ -1,7 +1,7 @@
 import ./exhaustive { fewest_lifts }
 import ./job_file
 import ./samples {
-  in_letters, lettered_job, mixed_job, shop_job, tiny_job, with_and_without_trucks,
+  in_letters, lettered_job, mixed_job, shop_job, tiny_job, trucked, with_and_without_trucks,
 }
 
 const steps = 20_000_000
@@ -38,6 +38,19 @@ test "over a week of a shop's jobs, the extra lifts are at least halved" {
     comparison = compare(job, 1_000_000)
     old_extra += lifts_of(comparison.old_plan).size - job.cuts.size
     new_extra += comparison.plan.lifts.size - job.cuts.size
+  }
+
+  expect 2 * new_extra <= old_extra
+}
+
+test "with trucks too, the extra lifts are at least halved" {
+  var old_extra = 0, new_extra = 0
+  for day in 0..5 {
+    job = trucked(shop_job(u32(day)), u32(day))
+    comparison = compare(job, 1_000_000)
+    needed = job.cuts.size + job.delivery_count()
+    old_extra += lifts_of(comparison.old_plan).size - needed
+    new_extra += comparison.plan.lifts.size - needed
   }
 
   expect 2 * new_extra <= old_extra

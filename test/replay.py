@@ -1,5 +1,8 @@
 #!/usr/bin/env python3
-"""Runs the built program on large yards, and follows its printed plan as a crane operator would."""
+"""Runs the built program on large yards, and follows its printed plan as a crane operator would.
+
+A job's schedule lists its `truck` and `cut` lines in order, as (truck's name or None, plates).
+"""
 import os
 import random
 import subprocess
@@ -19,7 +22,7 @@ def make_job(stack_count, depth, kind_count, cut_count):
     }
     stacks = {f"s{at}": rng.choices(list(sizes), k=depth) for at in range(stack_count)}
     cuts = rng.sample([plate for stack in stacks.values() for plate in stack], cut_count)
-    return 20 * depth, sizes, stacks, cuts
+    return 20 * depth, sizes, stacks, [(None, cuts)]
 
 
 def make_mixed_job(seed):
@@ -31,17 +34,40 @@ def make_mixed_job(seed):
         for at in range(12)
     }
     cuts = rng.sample([plate for stack in stacks.values() for plate in stack], 50)
-    return 330, sizes, stacks, cuts
+    return 330, sizes, stacks, [(None, cuts)]
+
+
+def with_trucks(job, truck_count, load_size):
+    """Replaces the job's cuts with as many again, among trucks. Some need delivered plates."""
+    height, sizes, stacks, [(_, old_cuts)] = job
+    rng = random.Random(truck_count)
+    stock = [plate for stack in stacks.values() for plate in stack]
+    schedule = []
+    for number in range(truck_count):
+        load = rng.choices(list(sizes), k=load_size)
+        stock += load
+        cuts = [stock.pop(rng.randrange(len(stock))) for _ in range(len(old_cuts) // truck_count)]
+        schedule += [(f"t{number}", load), (None, cuts)]
+    return height, sizes, stacks, schedule
+
+
+def tasks(schedule):
+    """Lists each plate in the order that it's due, with its truck, or None if it's to be cut."""
+    return [
+        (truck, plate) for truck, plates in schedule for plate in (plates[::-1] if truck else plates)
+    ]
 
 
 def stack_lines(stacks):
     return [" ".join([f"stack {name}:"] + plates) for name, plates in stacks.items()]
 
 
-def run(height, sizes, stacks, cuts):
+def run(height, sizes, stacks, schedule):
     lines = [f"height: {height}", f"overhang: {OVERHANG}"]
     lines += [f"plate {name}: {'x'.join(map(str, size))}" for name, size in sizes.items()]
-    lines += stack_lines(stacks) + [f"cut: {' '.join(cuts)}"]
+    lines += stack_lines(stacks)
+    for truck, plates in schedule:
+        lines.append(" ".join([f"truck {truck}:" if truck else "cut:"] + plates))
     return subprocess.check_output([os.environ["PROGRAM"]], input="\n".join(lines), text=True)
 
 
@@ -53,7 +79,7 @@ def fits(height, sizes, plate, stack):
     )
 
 
-def old_count(height, sizes, stacks, cuts):
+def old_count(height, sizes, stacks, schedule):
     """Works out what the report should say of the old module, from the rules in NOTES.md."""
     row = [list(stack) for stack in stacks.values()]
     holders = {name: [] for name in sizes}
@@ -61,14 +87,25 @@ def old_count(height, sizes, stacks, cuts):
         for plate in stack:
             holders[plate].append(at)
 
-    lifts = 0
-    for cut, wanted in enumerate(cuts):
+    lifts, cut = 0, 0
+    cut_count = sum(len(plates) for truck, plates in schedule if not truck)
+    for truck, wanted in tasks(schedule):
+        if truck:
+            to = next((at for at in range(len(row)) if fits(height, sizes, wanted, row[at])), None)
+            if to is None:
+                return f"stuck at truck {truck}"
+            row[to].append(wanted)
+            holders[wanted].append(to)
+            lifts += 1
+            continue
+
+        cut += 1
         _, origin = min((row[at][::-1].index(wanted), at) for at in holders[wanted])
         by_distance = sorted(range(len(row)), key=lambda at: (abs(at - origin), at))[1:]
         while (plate := row[origin].pop()) != wanted:
             to = next((at for at in by_distance if fits(height, sizes, plate, row[at])), None)
             if to is None:
-                return f"stuck at cut {cut + 1} of {len(cuts)}"
+                return f"stuck at cut {cut} of {cut_count}"
             row[to].append(plate)
             holders[plate].remove(origin)
             holders[plate].append(to)
@@ -78,27 +115,33 @@ def old_count(height, sizes, stacks, cuts):
     return str(lifts)
 
 
-def check(height, sizes, stacks, cuts, is_old_stuck=False):
-    expected_old = old_count(height, sizes, stacks, cuts)
-    output = run(height, sizes, stacks, cuts)
+def check(height, sizes, stacks, schedule, is_old_stuck=False):
+    expected_old = old_count(height, sizes, stacks, schedule)
+    output = run(height, sizes, stacks, schedule)
     lifts, final_stacks, counts = (part.splitlines()[1:] for part in output.split("\n\n"))
 
-    cut = []
+    done = []
     for step, line in enumerate(lifts):
         number, plate, origin, _, destination = line.split()
-        assert int(number) == step + 1 and stacks[origin].pop() == plate, line
+        assert int(number) == step + 1, line
+        if origin in stacks:
+            assert stacks[origin].pop() == plate, line
+        else:
+            done.append((origin, plate))
+
         if destination == "cutter":
-            cut.append(plate)
+            assert origin in stacks, line
+            done.append((None, plate))
             continue
 
         assert fits(height, sizes, plate, stacks[destination]), line
         stacks[destination].append(plate)
 
-    assert cut == cuts
+    assert done == tasks(schedule)
     assert final_stacks == stack_lines(stacks)
     assert counts[0] == f"old module:  {expected_old}", (counts, expected_old)
     new, limit = (int(line.split(":")[1].split(",")[0]) for line in counts[1:])
-    assert len(cuts) < limit <= new == len(lifts), counts
+    assert len(done) < limit <= new == len(lifts), counts
     assert expected_old.startswith("stuck") if is_old_stuck else new < int(expected_old), counts
 
 
@@ -106,6 +149,14 @@ check(*make_job(stack_count=20, depth=25, kind_count=100, cut_count=80))
 check(*make_job(stack_count=1000, depth=100, kind_count=10_000, cut_count=10_000))
 for seed in range(6):
     check(*make_mixed_job(seed), is_old_stuck=True)
+
+week = with_trucks(make_job(stack_count=12, depth=15, kind_count=60, cut_count=100), 5, 20)
+started = os.times().children_user
+check(*week)
+assert os.times().children_user - started < 10, "a week's plan took more than a few seconds"
+
+large = make_job(stack_count=200, depth=50, kind_count=1000, cut_count=2000)
+check(*with_trucks(large, truck_count=100, load_size=20))
 
 job = make_job(stack_count=10, depth=12, kind_count=40, cut_count=50)
 assert run(*job) == run(*job), "the same job got two different plans"
