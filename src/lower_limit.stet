@@ -157,6 +157,7 @@ fn unloading_cost(job: Job, kind_count: Size, prices: [Int]) -> Int {
   spec priced = priced_cuts(job.cuts, prices.size)
   claim result == trucks_cost(job, [], 0, priced, prices)
 
+  if job.trucks.is_empty() { return 0 }
   var best_prices = List.filled(kind_count, 0), first_cut = prices.size, cost = 0
   for at, truck in reverse job.trucks {
     invariant cost == trucks_cost(job, [], at, priced, prices)

@@ -13,9 +13,11 @@ pub data TruckOffers {
 
 // Gives the delivered plates to the dearest cuts that they come in time for, one to each.
 pub fn share_out(job: Job, kind_count: Size, prices: [Int]) -> TruckOffers {
-  var is_served = List.filled(prices.size, false), next_truck = 0
+  var is_served = List.filled(prices.size, false)
+  if job.trucks.is_empty() { return TruckOffers { is_served, prices } }
+
   var come = List.filled(kind_count, 0), served = List.filled(kind_count, Heap<Size>())
-  var refused_prices = List.filled(prices.size, 0)
+  var refused_prices = List.filled(prices.size, 0), next_truck = 0
   for cut, price in prices {
     while job.trucks.get(next_truck) is some(truck) and truck.cuts_before <= cut {
       for plate in truck.load { come[plate.kind] += 1 }
