@@ -144,6 +144,8 @@ fn Draft.add(edit self, line: Str) {
   spec stacks = @stacks.entry_list().map(entry => entry.value)
   proof stacks_after(@lines, line, stacks, [])
   proof cuts_after(@lines, line, @cuts, [])
+  spec trucks = @trucks.entry_list().map(entry => entry.value)
+  proof trucks_after(@lines, line, trucks, Truck { load: [], cuts_before: 0 })
   match head.words().list() {
     [limit] if limit is "height" | "overhang" => {
       if @limits.has(limit) { fail Problem.repeated(limit) }
@@ -166,7 +168,10 @@ fn Draft.add(edit self, line: Str) {
       check_name(name)
       if @trucks.has(name) { fail Problem.repeated("truck {name}") }
       if @stacks.has(name) { fail Problem.shared_name(name) }
-      @trucks[name] = Truck { load: @plates_named(body), cuts_before: @cuts.size }
+      truck = Truck { load: @plates_named(body), cuts_before: @cuts.size }
+      prove truck.cuts_before == names_to_cut(@lines).size
+      proof trucks_after(@lines, line, trucks, truck)
+      @trucks[name] = truck
     }
     ["cut"] => {
       plates = @plates_named(body)
@@ -185,6 +190,9 @@ fn Draft.add(edit self, line: Str) {
   prove every name, plate in @plates { is_plate_called(lines_for("plate", lines), name, plate) }
   prove are_stacks_of(lines, @stacks.entry_list().map(entry => entry.value))
   prove are_cuts_of(lines, @cuts)
+  prove are_names_of(lines_for("truck", lines), @trucks.entry_list().map(entry => entry.key))
+  prove are_trucks_of(lines, @trucks.entry_list().map(entry => entry.value))
+  prove every name, _ in @trucks { not @stacks.has(name) }
   @lines = proof_only(lines)
 }
 

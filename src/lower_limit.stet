@@ -9,7 +9,9 @@
 // A real plan is one such way for each stack, in which every price is earned exactly once. So
 // whatever the prices are, its extra lifts cost at least the prices plus the stacks' cheapest ways.
 // Adjusting the prices only makes that limit tighter.
-import ./plan { are_safe, is_legal, load_after, no_plan_beats, sent_to_cutter, stack_after }
+import ./plan {
+  are_emptied, are_safe, is_legal, load_after, no_plan_beats, sent_to_cutter, stack_after,
+}
 import ./truck_offers
 import ./yard { Job, Lift, Plate }
 
@@ -161,14 +163,27 @@ fn unloading_cost(job: Job, kind_count: Size, prices: [Int]) -> Int {
   var best_prices = List.filled(kind_count, 0), first_cut = prices.size, cost = 0
   for at, truck in reverse job.trucks {
     invariant cost == trucks_cost(job, [], at, priced, prices)
+    invariant 0 <= first_cut <= prices.size
+      and are_best_prices(best_prices, priced[first_cut..], prices)
+    invariant every earlier in 0..at {
+      min(job.trucks[earlier].cuts_before, prices.size) <= first_cut
+    }
 
     while first_cut > truck.cuts_before {
+      invariant min(truck.cuts_before, prices.size) <= first_cut <= prices.size
+      invariant are_best_prices(best_prices, priced[first_cut..], prices)
+
       first_cut -= 1
       kind = job.cuts[first_cut].kind
       best_prices[kind] = max(best_prices[kind], prices[first_cut])
     }
 
-    for plate in truck.load { cost += lift_cost - best_prices[plate.kind] }
+    spec start = cost
+    for level, plate in truck.load {
+      invariant cost == start + load_cost(truck.load[..level], priced[first_cut..], prices)
+
+      cost += lift_cost - best_prices[plate.kind]
+    }
   }
 
   cost
@@ -203,6 +218,13 @@ fn price_round(job: Job, horizon: Horizon, prices: [Int]) -> (Int, List<Int>) {
 pub fn lifts_needed(job: Job, steps: Int) -> Int {
   // That the limit counts digging too is only tested.
   claim no_plan_beats(job, result) and result >= job.cuts.size + job.delivery_count()
+
+  prove every lifts: List<Lift> {
+    if is_legal(job, lifts) { lifts.size >= job.cuts.size + job.delivery_count() }
+  } by {
+    whole_plan(job, lifts, [])
+    without_prices(job, 0)
+  }
 
   horizon = Horizon.new(job, steps / min_rounds)
   rounds = (steps / horizon.steps_per_round).clamp(min_rounds, max_rounds)

@@ -141,3 +141,13 @@ proof fn cuts_after(lines: [[u8]], line: [u8], cuts: [Plate], added: [Plate]) {
 
   plates_keep_their_names(lines, line, names_to_cut(lines), cuts)
 }
+
+proof fn trucks_after(lines: [[u8]], line: [u8], trucks: [Truck], added: Truck) {
+  require are_trucks_of(lines, trucks)
+  claim if head_of(line).first() != "truck" { are_trucks_of(lines + [line], trucks) }
+  claim if head_of(line).first() == "truck"
+      and are_plates_called(lines_for("plate", lines), body_of(line).word_list(), added.load)
+      and added.cuts_before == names_to_cut(lines).size {
+    are_trucks_of(lines + [line], trucks + [added])
+  }
+}

@@ -1,9 +1,10 @@
 // Why no plan can beat the lower limit.
 //
-// At each moment of a plan, add up the cheapest ways of the stacks as they then stand. Sending a
-// plate to the cutter raises that total by at least the cut's price, and any other lift lowers it
-// by at most `lift_cost`. It ends at zero, once the priced cuts are made. So the other lifts cost
-// at least the prices plus the total at the start.
+// At each moment of a plan, add up the cheapest ways of the stacks as they then stand, and the
+// costs of the plates that are still on trucks. Sending a plate to the cutter raises that total by
+// at least the cut's price, and any other lift lowers it by at most `lift_cost`. It ends at zero,
+// once the priced cuts are made. So the other lifts cost at least the prices plus the total at the
+// start.
 part of lower_limit
 
 // The first `count` cuts of the list.
@@ -139,6 +140,78 @@ proof fn after_setting_aside(
   setting_down(stack_after(job, lifts, to), lift.plate, ahead, prices)
 }
 
+proof fn after_unloading(
+  job: Job,
+  lifts: [Lift],
+  lift: Lift,
+  to: Int,
+  count: Int,
+  ahead: [Opening],
+  prices: [Int],
+) {
+  require lift.from is :truck(_) and lift.to is :stack(at) and at == to
+
+  spec price = best_price_for(lift.plate.kind, ahead, prices)
+  claim yard_cost(job, lifts + [lift], count, ahead, prices)
+    >= yard_cost(job, lifts, count, ahead, prices) - if to < count { price } else { 0 }
+
+  if count <= 0 { return }
+  after_unloading(job, lifts, lift, to, count - 1, ahead, prices)
+  setting_down(stack_after(job, lifts, to), lift.plate, ahead, prices)
+}
+
+// A lift only changes the trucks' total by the cost of a plate that it takes from one.
+proof fn trucks_after(
+  job: Job,
+  lifts: [Lift],
+  lift: Lift,
+  first: Int,
+  priced: [Opening],
+  prices: [Int],
+) {
+  require first >= 0
+  require if lift.from is :truck(at) {
+    at < job.trucks.size and load_after(job, lifts, at).last() == lift.plate
+  }
+
+  decreases job.trucks.size - first
+  claim trucks_cost(job, lifts + [lift], first, priced, prices)
+    == trucks_cost(job, lifts, first, priced, prices)
+      - if lift.from is :truck(at) and at >= first {
+        lift_cost
+          - best_price_for(lift.plate.kind, cuts_after(priced, job.trucks[at].cuts_before), prices)
+      } else {
+        0
+      }
+
+  if first < job.trucks.size { trucks_after(job, lifts, lift, first + 1, priced, prices) }
+}
+
+proof fn best_price_only_falls(kind: Int, ahead: [Opening], early: Int, late: Int, prices: [Int]) {
+  require 0 <= early <= late <= ahead.size
+  decreases late - early
+  claim best_price_for(kind, ahead[late..], prices) <= best_price_for(kind, ahead[early..], prices)
+
+  if early < late { best_price_only_falls(kind, ahead, early + 1, late, prices) }
+}
+
+proof fn once_emptied(job: Job, lifts: [Lift], first: Int, priced: [Opening], prices: [Int]) {
+  require first >= 0 and are_emptied(job, lifts, job.trucks.size)
+  decreases job.trucks.size - first
+  claim trucks_cost(job, lifts, first, priced, prices) == 0
+
+  if first < job.trucks.size { once_emptied(job, lifts, first + 1, priced, prices) }
+}
+
+proof fn without_prices(job: Job, first: Int) {
+  require 0 <= first <= job.trucks.size
+  decreases job.trucks.size - first
+  claim trucks_cost(job, [], first, [], [])
+    == lift_cost * job.trucks[first..].sum(truck => truck.load.size)
+
+  if first < job.trucks.size { without_prices(job, first + 1) }
+}
+
 proof fn after_cutting(
   job: Job,
   lifts: [Lift],
@@ -172,22 +245,32 @@ proof fn so_far(job: Job, lifts: [Lift], prices: [Int]) {
 
   spec priced = priced_cuts(job.cuts, prices.size)
   spec made = min(sent_to_cutter(lifts).size, prices.size)
-  claim prices[..made].sum() + yard_cost(job, [], job.stacks.size, priced, prices)
+  claim prices[..made].sum()
+      + yard_cost(job, [], job.stacks.size, priced, prices)
+      + trucks_cost(job, [], 0, priced, prices)
     <= (lifts.size - sent_to_cutter(lifts).size) * lift_cost
       + yard_cost(job, lifts, job.stacks.size, priced[made..], prices)
+      + trucks_cost(job, lifts, 0, priced, prices)
 
   if lifts.size == 0 { return }
 
   earlier = lifts[..lifts.size - 1]
   lift = lifts[lifts.size - 1]
   so_far(job, earlier, prices)
-  :stack(from) = lift.from else return
-  if lift.to is :stack(to) {
-    after_setting_aside(job, earlier, lift, from, to, job.stacks.size, priced[made..], prices)
-  } else if sent_to_cutter(earlier).size < prices.size {
-    after_cutting(job, earlier, lift, from, job.stacks.size, priced[made - 1..], prices)
-  } else {
-    nothing_ahead(job, lifts, job.stacks.size, prices)
+  trucks_after(job, earlier, lift, 0, priced, prices)
+  match lift.from {
+    :stack(from) => if lift.to is :stack(to) {
+      after_setting_aside(job, earlier, lift, from, to, job.stacks.size, priced[made..], prices)
+    } else if sent_to_cutter(earlier).size < prices.size {
+      after_cutting(job, earlier, lift, from, job.stacks.size, priced[made - 1..], prices)
+    } else {
+      nothing_ahead(job, lifts, job.stacks.size, prices)
+    }
+    :truck(at) => if lift.to is :stack(to) {
+      after_unloading(job, earlier, lift, to, job.stacks.size, priced[made..], prices)
+      came = min(job.trucks[at].cuts_before, prices.size)
+      best_price_only_falls(lift.plate.kind, priced, came, made, prices)
+    }
   }
 }
 
@@ -195,14 +278,20 @@ proof fn whole_plan(job: Job, lifts: [Lift], prices: [Int]) {
   require prices.size <= job.cuts.size and is_legal(job, lifts)
   claim prices.sum()
       + yard_cost(job, [], job.stacks.size, priced_cuts(job.cuts, prices.size), prices)
+      + trucks_cost(job, [], 0, priced_cuts(job.cuts, prices.size), prices)
     <= (lifts.size - job.cuts.size) * lift_cost
 
   so_far(job, lifts, prices)
+  once_emptied(job, lifts, 0, priced_cuts(job.cuts, prices.size), prices)
 }
 
 spec fn are_cheapest(ways: [Way], stack: [Plate], openings: [Opening], prices: [Int]) -> Bool {
   ways.size == openings.size + 1
     and every at, way in ways { way.cost == least_cost(stack, openings[at..], prices) }
+}
+
+spec fn are_best_prices(by_kind: [Int], ahead: [Opening], prices: [Int]) -> Bool {
+  every kind, best in by_kind { best == best_price_for(kind, ahead, prices) }
 }
 
 // Which of the first `count` stacks hold a plate of this kind.
