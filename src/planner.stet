@@ -20,6 +20,9 @@ pub type Comparison {
   claim no_plan_beats(@plan.job, @lower_limit)
   claim @lower_limit <= @plan.lifts.size
 
+  // The limit counts every cut and every delivered plate.
+  claim @lower_limit >= @plan.job.cuts.size + @plan.job.trucks.sum(truck => truck.load.size)
+
 pub data NoPlan {}
 
 // Each of these means that one part of the program has caught another in a mistake.
