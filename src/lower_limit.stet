@@ -9,9 +9,7 @@
 // A real plan is one such way for each stack, in which every price is earned exactly once. So
 // whatever the prices are, its extra lifts cost at least the prices plus the stacks' cheapest ways.
 // Adjusting the prices only makes that limit tighter.
-import ./plan {
-  are_emptied, are_safe, is_legal, load_after, no_plan_beats, sent_to_cutter, stack_after,
-}
+import ./plan { are_safe, is_legal, load_after, no_plan_beats, sent_to_cutter, stack_after }
 import ./truck_offers
 import ./yard { Job, Lift, Plate }
 
@@ -162,6 +160,7 @@ fn unloading_cost(job: Job, kind_count: Size, prices: [Int]) -> Int {
   if job.trucks.is_empty() { return 0 }
   var best_prices = List.filled(kind_count, 0), first_cut = prices.size, cost = 0
   for at, truck in reverse job.trucks {
+    // Going back through the job, each truck sees the best prices from its arrival on.
     invariant cost == trucks_cost(job, [], at, priced, prices)
     invariant 0 <= first_cut <= prices.size
       and are_best_prices(best_prices, priced[first_cut..], prices)
@@ -170,9 +169,6 @@ fn unloading_cost(job: Job, kind_count: Size, prices: [Int]) -> Int {
     }
 
     while first_cut > truck.cuts_before {
-      invariant min(truck.cuts_before, prices.size) <= first_cut <= prices.size
-      invariant are_best_prices(best_prices, priced[first_cut..], prices)
-
       first_cut -= 1
       kind = job.cuts[first_cut].kind
       best_prices[kind] = max(best_prices[kind], prices[first_cut])

@@ -195,14 +195,6 @@ proof fn best_price_only_falls(kind: Int, ahead: [Opening], early: Int, late: In
   if early < late { best_price_only_falls(kind, ahead, early + 1, late, prices) }
 }
 
-proof fn once_emptied(job: Job, lifts: [Lift], first: Int, priced: [Opening], prices: [Int]) {
-  require first >= 0 and are_emptied(job, lifts, job.trucks.size)
-  decreases job.trucks.size - first
-  claim trucks_cost(job, lifts, first, priced, prices) == 0
-
-  if first < job.trucks.size { once_emptied(job, lifts, first + 1, priced, prices) }
-}
-
 proof fn without_prices(job: Job, first: Int) {
   require 0 <= first <= job.trucks.size
   decreases job.trucks.size - first
@@ -282,7 +274,6 @@ proof fn whole_plan(job: Job, lifts: [Lift], prices: [Int]) {
     <= (lifts.size - job.cuts.size) * lift_cost
 
   so_far(job, lifts, prices)
-  once_emptied(job, lifts, 0, priced_cuts(job.cuts, prices.size), prices)
 }
 
 spec fn are_cheapest(ways: [Way], stack: [Plate], openings: [Opening], prices: [Int]) -> Bool {
