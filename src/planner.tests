@@ -3,6 +3,7 @@ import ./job_file
 import ./samples {
   in_letters, lettered_job, mixed_job, shop_job, tiny_job, trucked, with_and_without_trucks,
 }
+import ./yard { Truck }
 
 const steps = 20_000_000
 
@@ -54,6 +55,20 @@ test "with trucks too, the extra lifts are at least halved" {
   }
 
   expect 2 * new_extra <= old_extra
+}
+
+test "an empty truck changes nothing" (seed: u32) {
+  job = tiny_job(seed)
+  idle = List.filled_by(job.cuts.size + 1, cuts_before => Truck { load: [], cuts_before })
+  with_idle = Job { ..job, trucks: idle }
+  plain = compare(job, 200_000) catch NoPlan(_) {
+    expect compare(with_idle, 200_000) fails NoPlan {}
+    return
+  }
+
+  same = compare(with_idle, 200_000)
+  expect same.plan.lifts == plain.plan.lifts
+  expect same.old_plan == plain.old_plan and same.lower_limit == plain.lower_limit
 }
 
 // The search may miss a plan, so these yards are fixed and not drawn anew. In several of them the
