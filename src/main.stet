@@ -1,6 +1,6 @@
 // digout [--effort N] [FILE]
 //
-// Reads a yard and a cutting list, and prints the crane lifts that dig the plates out.
+// Reads a yard, a cutting list and its trucks, and prints the crane lifts that dig the plates out.
 import cli
 import io
 import system
