@@ -4,7 +4,9 @@
 // depends on which stack serves which cut, so this uses a Lagrangian relaxation. Each cut offers a
 // price for its plate. Each stack then finds its cheapest way to dig, by itself, paying for every
 // plate that it sets aside and earning the price of every cut that it serves. A delivered plate
-// counts as one that's set aside when its truck comes, so it can serve any cut from then on.
+// counts as one that's set aside when its truck comes, so it can serve any cut from then on. If
+// it could go straight to the cutter, it costs nothing and serves just that cut. Stacking it to cut
+// another in its place is no cheaper than setting that other one aside.
 //
 // A real plan is one such way for each stack, in which every price is earned exactly once. So
 // whatever the prices are, its extra lifts cost at least the prices plus the stacks' cheapest ways.
@@ -17,6 +19,9 @@ part proofs/lower_limit
 
 // What it costs to set a plate aside. Prices are in the same units, so they can be part of a lift.
 const lift_cost = 1 << 12
+
+// The price of a cut that a plate could go straight to. It's so low that no stack offers one.
+const straight_price = -2 * lift_cost
 
 const min_rounds = 50
 const max_rounds = 1000
@@ -185,6 +190,21 @@ fn unloading_cost(job: Job, kind_count: Size, prices: [Int]) -> Int {
   cost
 }
 
+// Returns how much less the trucks cost if each plate that could go straight to the cutter does. It
+// then takes no extra lift, and earns its own cut's price in place of the best one.
+fn straight_saving(job: Job, kind_count: Size, prices: [Int]) -> Int {
+  if job.trucks.is_empty() { return 0 }
+  straight = job.straight_trucks()
+  var best_prices = List.filled(kind_count, 0), saving = 0
+  for cut, wanted in reverse job.cuts {
+    price = if cut < prices.size { prices[cut] } else { 0 }
+    best_prices[wanted.kind] = max(best_prices[wanted.kind], price)
+    if straight[cut] is not none { saving += lift_cost - best_prices[wanted.kind] + price }
+  }
+
+  saving
+}
+
 // Returns the extra lifts that these prices show to be needed, and how many plates the stacks
 // offered each cut.
 fn price_round(job: Job, horizon: Horizon, prices: [Int]) -> (Int, List<Int>) {
@@ -201,6 +221,7 @@ fn price_round(job: Job, horizon: Horizon, prices: [Int]) -> (Int, List<Int>) {
   }
 
   cost += unloading_cost(job, horizon.kind_count, prices)
+  cost -= straight_saving(job, horizon.kind_count, prices)
   prove every lifts: List<Lift> {
     if is_legal(job, lifts) { cost <= (lifts.size - job.cuts.size) * lift_cost }
   } by {
@@ -213,10 +234,13 @@ fn price_round(job: Job, horizon: Horizon, prices: [Int]) -> (Int, List<Int>) {
 // More steps can give a tighter limit.
 pub fn lifts_needed(job: Job, steps: Int) -> Int {
   // That the limit counts digging too is only tested.
-  claim no_plan_beats(job, result) and result >= job.cuts.size + job.delivery_count()
+  claim no_plan_beats(job, result)
+  claim result >= job.cuts.size + job.delivery_count() - job.straight_count()
 
   prove every lifts: List<Lift> {
-    if is_legal(job, lifts) { lifts.size >= job.cuts.size + job.delivery_count() }
+    if is_legal(job, lifts) {
+      lifts.size >= job.cuts.size + job.delivery_count() - job.straight_count()
+    }
   } by {
     whole_plan(job, lifts, [])
     without_prices(job, 0)
@@ -225,7 +249,10 @@ pub fn lifts_needed(job: Job, steps: Int) -> Int {
   horizon = Horizon.new(job, steps / min_rounds)
   rounds = (steps / horizon.steps_per_round).clamp(min_rounds, max_rounds)
   deepest_dig = job.tallest() * lift_cost
-  var prices = List.filled(horizon.cuts, 0), extra_lifts = job.delivery_count()
+  is_straight = job.straight_trucks().map(truck => truck is not none)
+  var prices =
+    List.filled_by(horizon.cuts, cut => if is_straight[cut] { straight_price } else { 0 })
+  var extra_lifts = job.delivery_count() - job.straight_count()
   var has_had_offer = List.filled(horizon.cuts, false)
   for round in 0..rounds {
     trucks = truck_offers.share_out(job, horizon.kind_count, prices)
@@ -237,6 +264,7 @@ pub fn lifts_needed(job: Job, steps: Int) -> Int {
     lifts = first_change * (last_change / first_change).pow(F64(round) / F64(rounds))
     change = (lifts * F64(lift_cost)).to_int() else panic("a change is a small number")
     for cut, count in offers {
+      if is_straight[cut] { continue }
       if from_stacks[cut] > 0 {
         (has_had_offer[cut], prices[cut]) = (true, trucks.prices[cut])
       }

@@ -32,28 +32,45 @@ test "hundreds of cuts can compete for the same plates" {
 
 test "each delivered plate takes a lift, whether or not it's wanted" {
   expect limit_for("|", "(AB)()(C)") == 3
-  expect limit_for("|", "(AB)A") == 3
+  expect limit_for("|", "(BA)A") == 3
+}
+
+test "a plate that could go straight to the cutter takes one lift in all" {
+  expect limit_for("|", "(AB)A") == 2
+  expect limit_for("", "(A)A(B)()B") == 2
+}
+
+test "a plate that goes straight can't save digging for a later cut too" {
+  expect limit_for("BA|", "(A)ABA") == 4
+  expect limit_for("BA|", "(A)AB") == 3
+}
+
+test "thousands of plates that could go straight don't hide any digging" {
+  expect lifts_needed(lettered_job("ABBB|", "{"(A)A".repeat(5000)}A"), 20_000_000) == 5004
 }
 
 test "a delivery saves digging only if it comes in time" {
-  expect limit_for("ABBB|", "(A)A") == 2
+  expect limit_for("ABBB|", "(A)A") == 1
+  expect limit_for("ABBB|", "(CA)A") == 3
   expect limit_for("ABBB|", "A(A)") == 5
   expect limit_for("ABBB|", "(C)A") == 5
 }
 
 test "a delivered plate saves digging for one cut only" {
-  expect limit_for("ABBB|ACCCCC", "(A)AA") == 6
-  expect limit_for("ABBB|ACCCCC", "(A)AAA") == 12
+  expect limit_for("ABBB|ACCCCC", "(A)AA") == 5
+  expect limit_for("ABBB|ACCCCC", "(A)AAA") == 11
+  expect limit_for("ABBB|ACCCCC", "(DA)AA") == 7
+  expect limit_for("ABBB|ACCCCC", "(DA)AAA") == 13
 }
 
 test "a load of identical plates doesn't hide the digging for another" {
   load = "A".repeat(100)
-  expect limit_for("BCCC|", "({load}){load}B") == 204
+  expect limit_for("BCCC|", "({load}){load}B") == 203
 }
 
 test "digging is counted when a large load is one plate short" {
   load = "A".repeat(100)
-  expect limit_for("A{"B".repeat(14)}|", "({load}){load}A") == 215
+  expect limit_for("A{"B".repeat(14)}|", "({load}){load}A") == 214
 }
 
 test "a truck that comes too late to help adds just its plates to the limit" (seed: u32) {
@@ -65,9 +82,8 @@ test "a truck that comes too late to help adds just its plates to the limit" (se
 test "no plan beats the limit, however few steps it gets" (seed: u32) {
   for job in with_and_without_trucks(tiny_job(seed), seed) {
     fewest = fewest_lifts(job) else continue
-    for steps in [0, 200, 1_000_000] {
-      expect job.cuts.size + job.delivery_count() <= lifts_needed(job, steps) <= fewest
-    }
+    at_least = job.cuts.size + job.delivery_count() - job.straight_count()
+    for steps in [0, 200, 1_000_000] { expect at_least <= lifts_needed(job, steps) <= fewest }
   }
 }
 

@@ -222,8 +222,8 @@ test "a load is put away so that it buries nothing" with scenarios {
 
     Number of lifts
     old module:  7
-    new plan:    6, the fewest possible
-    lower limit: 6
+    new plan:    6
+    lower limit: 5
 
     """
   expect_result(job, CommandResult { stdout })
@@ -251,8 +251,8 @@ test "a delivered plate saves digging for one like it" with scenarios {
 
     Number of lifts
     old module:  2
-    new plan:    2, the fewest possible
-    lower limit: 2
+    new plan:    2
+    lower limit: 1
 
     """
   expect_result(job, CommandResult { stdout })
@@ -360,8 +360,8 @@ test "a cut makes room for a truck that comes after it" with scenarios {
 
     Number of lifts
     old module:  4
-    new plan:    4, the fewest possible
-    lower limit: 4
+    new plan:    4
+    lower limit: 3
 
     """
   expect_result(job, CommandResult { stdout })

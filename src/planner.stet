@@ -20,8 +20,11 @@ pub type Comparison {
   claim no_plan_beats(@plan.job, @lower_limit)
   claim @lower_limit <= @plan.lifts.size
 
-  // The limit counts every cut and every delivered plate.
-  claim @lower_limit >= @plan.job.cuts.size + @plan.job.trucks.sum(truck => truck.load.size)
+  // The limit counts every cut and every delivered plate, less those that could go straight.
+  claim @lower_limit
+    >= @plan.job.cuts.size
+      + @plan.job.trucks.sum(truck => truck.load.size)
+      - @plan.job.straight_count()
 
 pub data NoPlan {}
 

@@ -11,21 +11,29 @@ pub data TruckOffers {
   prices: List<Int>,      // lowered to that of the dearest cut that its plate could serve instead
 }
 
-// Gives the delivered plates to the dearest cuts that they come in time for, one to each.
+// Gives the delivered plates to the dearest cuts that they come in time for, one to each. A plate
+// that could go straight to the cutter goes to that cut, whatever its price.
 pub fn share_out(job: Job, kind_count: Size, prices: [Int]) -> TruckOffers {
   var is_served = List.filled(prices.size, false)
   if job.trucks.is_empty() { return TruckOffers { is_served, prices } }
 
   var come = List.filled(kind_count, 0), served = List.filled(kind_count, Heap<Size>())
   var refused_prices = List.filled(prices.size, 0), next_truck = 0
+  straight = job.straight_trucks()
   for cut, price in prices {
     while job.trucks.get(next_truck) is some(truck) and truck.cuts_before <= cut {
       for plate in truck.load { come[plate.kind] += 1 }
       next_truck += 1
     }
 
-    if price < 0 { continue }
     kind = job.cuts[cut].kind
+    if straight[cut] is not none {
+      is_served[cut] = true
+      come[kind] -= 1
+      continue
+    }
+
+    if price < 0 { continue }
     is_served[cut] = true
     served[kind].push(cut, (a, b) => prices[a] < prices[b])
     if served[kind].size <= come[kind] { continue }

@@ -11,11 +11,16 @@ test "without a delivery in time, no cut is served and no price changes" {
 }
 
 test "the dearest cuts are served, at the price of the dearest that isn't" {
-  expect shared("(AA)AAAA", [3, 9, 1, 7])
+  expect shared("(BAA)AAAA", [3, 9, 1, 7])
     == TruckOffers { is_served: [false, true, false, true], prices: [3, 3, 1, 3] }
 }
 
 test "a cut is free if its plate has nowhere better to go" {
-  expect shared("(A)AA(A)A", [3, 9, 7])
+  expect shared("(BA)AA(BA)A", [3, 9, 7])
     == TruckOffers { is_served: [false, true, true], prices: [3, 3, 0] }
+}
+
+test "a plate that could go straight serves that cut, and no dearer one" {
+  expect shared("(AA)AAA", [-2, 9, 7])
+    == TruckOffers { is_served: [true, true, false], prices: [-2, 7, 7] }
 }

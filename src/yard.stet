@@ -53,3 +53,19 @@ pub fn Job.tallest(self) -> Int { @stacks.map(stack => stack.size).max() else 0 
 
 // Returns how many plates the trucks bring.
 pub fn Job.delivery_count(self) -> Int { @trucks.sum(truck => truck.load.size) }
+
+// Returns, for each cut, the truck whose plate could go straight to it, if there is one. No cut is
+// made while a truck waits, so that has to be the last plate to be unloaded before the cut.
+pub fn Job.straight_trucks(self) -> List<Size?> {
+  var straight = List<Size?>.filled(@cuts.size, none)
+  for at, truck in @trucks {
+    on_bed = truck.load.first() else continue
+    wanted = @cuts.get(truck.cuts_before) else continue
+    straight[truck.cuts_before] = if on_bed == wanted { at } else { none }
+  }
+
+  straight
+}
+
+// Returns how many plates could go straight from a truck to the cutter.
+pub fn Job.straight_count(self) -> Int { @straight_trucks().count(truck => truck is not none) }
