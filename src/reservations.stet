@@ -3,7 +3,7 @@
 // A plate obstructs if one beneath it is due sooner, and each obstruction costs at least one lift.
 // So this looks for the choice with the fewest obstructions, by simulated annealing. A delivered
 // plate has no stack yet. It counts as an obstruction if no cut takes it, since it then stays on
-// top of something.
+// top of something. One that could go straight to the cutter is always reserved for that cut.
 import random
 import ./yard { Job }
 
@@ -24,7 +24,7 @@ pub data Place { stack: Size, level: Size }
 type Reservations {
   dues: List<List<Due>>,      // for each plate of each stack and truck
   places: List<Place>,        // for each cut
-  copies: List<List<Place>>,  // for each kind of plate, shallowest first
+  copies: List<List<Place>>,  // for each kind, those that may be traded, shallowest first
 }
 
 // Returns the first cut that the plate is in time for.
@@ -58,11 +58,13 @@ fn least_buried(job: Job, heights: [Int], kind: Size) -> Place? {
   best
 }
 
-// Takes the cuts in turn, and gives each a plate that's on top, or else one that has already been
-// set aside or delivered, or else the least buried. Returns none if there are too few.
+// Takes the cuts in turn, and gives each a plate that could go straight from its truck, or else one
+// that's on top, or else one that has already been set aside or delivered, or else the least
+// buried. Returns none if there are too few.
 fn first_guess(job: Job, kind_count: Size) -> List<Place>? {
   var heights = job.stacks.map(stack => stack.size), places = List<Place>()
   var set_aside = List.filled(kind_count, List<Place>()), next_truck = 0
+  straight = job.straight_trucks()
   for cut, wanted in job.cuts {
     while job.trucks.get(next_truck) is some(truck) and truck.cuts_before <= cut {
       for level, plate in reverse truck.load {
@@ -70,6 +72,11 @@ fn first_guess(job: Job, kind_count: Size) -> List<Place>? {
       }
 
       next_truck += 1
+    }
+
+    if straight[cut] is not none {
+      places.push(set_aside[wanted.kind].pop() else panic("its plate was the last to be unloaded"))
+      continue
     }
 
     buried = least_buried(job, heights, wanted.kind)
@@ -94,8 +101,17 @@ fn first_guess(job: Job, kind_count: Size) -> List<Place>? {
 fn Reservations.new(job: Job) -> Reservations? {
   var copies = List.filled(job.kind_count(), List<Place>())
   piles = job.stacks + job.trucks.map(truck => truck.load)
+  var has_straight_plate = List.filled(piles.size, false)
+  for truck in job.straight_trucks() {
+    if truck is some(at) { has_straight_plate[job.stacks.size + at] = true }
+  }
+
   for stack, plates in piles {
-    for level, plate in plates { copies[plate.kind].push(Place { stack, level }) }
+    for level, plate in plates {
+      if level > 0 or not has_straight_plate[stack] {
+        copies[plate.kind].push(Place { stack, level })
+      }
+    }
   }
 
   for edit of_kind in copies {
@@ -145,8 +161,10 @@ fn Reservations.obstructions_around(self, job: Job, first: Place, second: Place)
 }
 
 fn Reservations.anneal(edit self, job: Job, steps: Int, edit rng: random.Rng) {
-  open_cuts =
-    List.filled_by(job.cuts.size, cut => cut).filter(cut => @copies[job.cuts[cut].kind].size > 1)
+  straight = job.straight_trucks()
+  open_cuts = List
+    .filled_by(job.cuts.size, cut => cut)
+    .filter(cut => straight[cut] is none and @copies[job.cuts[cut].kind].size > 1)
   if open_cuts.is_empty() { return }
 
   pairs = open_cuts.sum(cut => @copies[job.cuts[cut].kind].size)

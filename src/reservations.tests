@@ -23,12 +23,18 @@ test "there's no choice if the yard has too few plates" {
 
 test "a delivered plate is chosen over a buried one, if it comes in time" {
   expect chosen(lettered_job("AB", "(A)A")) == [[never_due, never_due], [0]]
+  expect chosen(lettered_job("AB", "(CA)A")) == [[never_due, never_due], [never_due, 0]]
   expect chosen(lettered_job("AB", "A(A)")) == [[0, never_due], [never_due]]
   expect chosen(lettered_job("B", "A(A)")) is none
 }
 
 test "a delivered plate is chosen over one on top, so that it isn't left in the way" {
   expect chosen(lettered_job("A", "(A)A")) == [[never_due], [0]]
+  expect chosen(lettered_job("A", "(CA)A")) == [[never_due], [never_due, 0]]
+}
+
+test "a plate that could go straight is kept for that cut, even if it leaves an obstruction" {
+  expect chosen(lettered_job("BA", "(A)ABA")) == [[1, 2], [0]]
 }
 
 test "each cut gets exactly one plate, of the right kind, that has come by then" (seed: u32) {
@@ -46,5 +52,8 @@ test "each cut gets exactly one plate, of the right kind, that has come by then"
     }
 
     expect reserved.all(count => count == 1)
+    for cut, truck in job.straight_trucks() {
+      if truck is some(at) { expect dues[job.stacks.size + at][0] == cut }
+    }
   }
 }
