@@ -31,7 +31,7 @@ fn Surface.after(self, plate: Plate, due: Due, limits: Limits) -> Surface {
 data Layer { plate: Plate, due: Due, beneath: Surface }
 
 // A plate that a truck brings.
-data Delivery { plate: Plate, due: Due, truck: Size }
+data Delivery { plate: Plate, due: Due, truck: Size, may_go_straight: Bool }
 
 // `from` is a stack, or one past the last for the waiting truck.
 pub data Move { from: Size, to: Destination }
@@ -44,18 +44,23 @@ pub type Dig {
   pub readonly lifts: List<Lift> = [],
   pub readonly cuts_made: Int = 0,
   unloaded: Int = 0,
+  left_to_stack: Int,  // the plates on trucks that can't go straight to the cutter
 }
 
 pub fn Dig.new(job: Job, dues: [List<Due>]) -> Dig {
+  straight = job.straight_trucks()
   var deliveries = List<Delivery>()
   for at, truck in job.trucks {
     for level, plate in reverse truck.load {
-      deliveries.push(Delivery { plate, due: dues[job.stacks.size + at][level], truck: at })
+      due = dues[job.stacks.size + at][level]
+      may_go_straight = level == 0 and due == truck.cuts_before and straight[due] == at
+      deliveries.push(Delivery { plate, due, truck: at, may_go_straight })
     }
   }
 
   var dig = Dig {
     job: Frozen.of(job),
+    left_to_stack: deliveries.count(delivery => not delivery.may_go_straight),
     deliveries: Frozen.of(deliveries),
     stacks: job.stacks.map(_ => List<Layer>()),
     surfaces: job.stacks.map(_ => Surface.ground(job.limits)),
@@ -68,8 +73,9 @@ pub fn Dig.new(job: Job, dues: [List<Due>]) -> Dig {
   dig
 }
 
-// Counts the cuts that are still to be made, and the plates that are still to be unloaded.
-pub fn Dig.work_left(self) -> Int { @job.cuts.size - @cuts_made + @deliveries.size - @unloaded }
+// Counts the cuts that are still to be made, and the delivered plates that still have to go on a
+// stack. Each takes a lift of its own.
+pub fn Dig.work_left(self) -> Int { @job.cuts.size - @cuts_made + @left_to_stack }
 
 fn Dig.truck_bay(self) -> Size { @stacks.size }
 
@@ -106,11 +112,15 @@ fn Dig.make(edit self, move: Move) {
 }
 
 fn Dig.unload(edit self, to: Destination) {
-  :stack(at) = to else panic("a delivered plate goes onto a stack")
   next = @deliveries[@unloaded]
   @lifts.push(Lift { plate: next.plate, from: :truck(next.truck), to })
-  @set_down(at, next.plate, next.due)
+  match to {
+    :stack(at) => @set_down(at, next.plate, next.due)
+    :cutter => @cuts_made += 1
+  }
+
   @unloaded += 1
+  if not next.may_go_straight { @left_to_stack -= 1 }
   if @is_cut_next() { @reconsider() }
 }
 
@@ -217,9 +227,13 @@ fn Dig.easiest_to_clear(self, source: Size) -> Size? {
 // can do that.
 fn Dig.obvious_move(self) -> Move? {
   source = if @is_truck_waiting() { @truck_bay() } else { @source() }
-  if source != @truck_bay() and @top(source).1 == @cuts_made {
-    return Move { from: source, to: :cutter }
+  may_cut = if source == @truck_bay() {
+    @deliveries[@unloaded].may_go_straight
+  } else {
+    @top(source).1 == @cuts_made
   }
+
+  if may_cut { return Move { from: source, to: :cutter } }
 
   if @best_place(source, avoided: source) is some(to) {
     return Move { from: source, to: :stack(to) }

@@ -53,6 +53,11 @@ test "a delivered plate doesn't bury one that's needed sooner" {
   expect lifts_for("A|D", "(BC)ABCD") == "C:t0>1 B:t0>1 A:0>cut B:1>cut C:1>cut D:1>cut"
 }
 
+test "the last plate to be unloaded goes straight to the cutter, if it's needed next" {
+  expect lifts_for("A", "(AB)A(C)C") == "B:t0>0 A:t0>cut C:t1>cut"
+  expect lifts_for("|", "(BA)AB") == "A:t0>0 B:t0>1 A:0>cut B:1>cut"
+}
+
 test "a stack is cleared if none can take a delivered plate" {
   expect lifts_for("cc|Cd", "(B)") == "d:1>0 B:t0>1"
   expect finished(lettered_job("c", "(B)")).work_left() == 1

@@ -22,29 +22,35 @@ fn set_down_anywhere(job: Job, lifted: State, plate: Plate) -> List<State> {
   states
 }
 
+// The cutter takes the plate that it needs next, wherever it's from, unless a truck still waits.
+fn cut_if_allowed(job: Job, lifted: State, plate: Plate) -> List<State> {
+  for at, truck in job.trucks {
+    if truck.cuts_before <= lifted.cuts_made and not lifted.loads[at].is_empty() { return [] }
+  }
+
+  if job.cuts.get(lifted.cuts_made) != plate { return [] }
+  [State { ..lifted, cuts_made: lifted.cuts_made + 1 }]
+}
+
 fn is_done(job: Job, state: State) -> Bool {
   state.cuts_made == job.cuts.size and state.loads.all(load => load.is_empty())
 }
 
 fn after_one_lift(job: Job, state: State) -> List<State> {
   var states = List<State>()
-  var is_truck_waiting = false
   for at, truck in job.trucks {
     if truck.cuts_before > state.cuts_made { continue }
     var lifted = copy state
     plate = lifted.loads[at].pop() else continue
+    states.append(cut_if_allowed(job, lifted, plate))
     states.append(set_down_anywhere(job, lifted, plate))
-    is_truck_waiting = true
     break
   }
 
   for from in 0..state.stacks.size {
     var lifted = copy state
     plate = lifted.stacks[from].pop() else continue
-    if not is_truck_waiting and job.cuts.get(state.cuts_made) == plate {
-      states.push(State { ..lifted, cuts_made: state.cuts_made + 1 })
-    }
-
+    states.append(cut_if_allowed(job, lifted, plate))
     states.append(set_down_anywhere(job, lifted, plate))
   }
 

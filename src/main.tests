@@ -210,11 +210,10 @@ test "a load is put away so that it buries nothing" with scenarios {
   stdout = """
     Lifts
     1  keel  mill  -> east
-    2  rib   mill  -> west
-    3  rib   west  -> cutter
-    4  deck  west  -> cutter
-    5  keel  east  -> cutter
-    6  hull  east  -> cutter
+    2  rib   mill  -> cutter
+    3  deck  west  -> cutter
+    4  keel  east  -> cutter
+    5  hull  east  -> cutter
 
     Final stacks, from the ground up
     stack west:
@@ -222,7 +221,7 @@ test "a load is put away so that it buries nothing" with scenarios {
 
     Number of lifts
     old module:  7
-    new plan:    6
+    new plan:    5, the fewest possible
     lower limit: 5
 
     """
@@ -242,8 +241,7 @@ test "a delivered plate saves digging for one like it" with scenarios {
     """
   stdout = """
     Lifts
-    1  deck  mill  -> east
-    2  deck  east  -> cutter
+    1  deck  mill  -> cutter
 
     Final stacks, from the ground up
     stack west: deck hull hull
@@ -251,7 +249,7 @@ test "a delivered plate saves digging for one like it" with scenarios {
 
     Number of lifts
     old module:  2
-    new plan:    2
+    new plan:    1, the fewest possible
     lower limit: 1
 
     """
@@ -351,16 +349,15 @@ test "a cut makes room for a truck that comes after it" with scenarios {
   stdout = """
     Lifts
     1  hull  west    -> cutter
-    2  keel  mill    -> west
-    3  keel  west    -> cutter
-    4  hull  friday  -> west
+    2  keel  mill    -> cutter
+    3  hull  friday  -> west
 
     Final stacks, from the ground up
     stack west: hull
 
     Number of lifts
     old module:  4
-    new plan:    4
+    new plan:    3, the fewest possible
     lower limit: 3
 
     """

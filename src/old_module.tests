@@ -87,6 +87,16 @@ test "its check takes a truck's top plate to a stack that can take it, and no tr
   expect not OldModule.accepts(job, [Lift { ..unloading, from: each(:stack(2), :truck(2)) }])
 }
 
+test "it stacks a plate that could go straight to the cutter, though its check allows both" {
+  job = lettered_job("", "(AB)A")
+  expect old_plan(lettered_job("", "(A)A")) == "A:t0>0 A:0>cut"
+
+  [under, top] = job.trucks[0].load else panic("the truck has two plates")
+  straight = Lift { plate: under, from: :truck(0), to: :cutter }
+  expect OldModule.accepts(job, [Lift { plate: top, from: :truck(0), to: :stack(0) }, straight])
+  expect not OldModule.accepts(job, [straight])
+}
+
 test "its check follows the yard from one lift to the next" {
   job = lettered_job("AB", "BA")
   lifts = job.cuts.map(plate => Lift { plate, from: :stack(0), to: :cutter })

@@ -79,9 +79,10 @@ spec fn may_put_down(job: Job, earlier: [Lift], lift: Lift) -> Bool {
     :stack(to) => to < job.stacks.size
       and lift.from != :stack(to)
       and fits(job.limits, lift.plate, stack_after(job, earlier, to))
-    :cutter => lift.from is :stack(_) and every at, truck in job.trucks {
+    // Nothing is left on any truck that has come, once this plate has been picked up.
+    :cutter => every at, truck in job.trucks {
       if truck.cuts_before <= sent_to_cutter(earlier).size {
-        load_after(job, earlier, at).size == 0
+        load_after(job, earlier, at).size == if lift.from == :truck(at) { 1 } else { 0 }
       }
     }
   }
@@ -108,6 +109,13 @@ pub spec fn no_plan_beats(job: Job, count: Int) -> Bool {
   }
 }
 
+// Moves `next_truck` past the empty trucks, and returns it if it has come.
+fn waiting_truck(job: Job, loads: [List<Plate>], cuts_made: Int, edit next_truck: Int) -> Int? {
+  while next_truck < loads.size and loads[next_truck].is_empty() { next_truck += 1 }
+  has_come = next_truck < loads.size and job.trucks[next_truck].cuts_before <= cuts_made
+  if has_come { next_truck } else { none }
+}
+
 // Carries out the lifts on a copy of the yard. Returns none if they break a rule.
 pub fn Plan.checked(job: Job, lifts: [Lift]) -> Plan? {
   claim (result is not none) == is_legal(job, lifts)
@@ -124,19 +132,17 @@ pub fn Plan.checked(job: Job, lifts: [Lift]) -> Plan? {
       stock(stacks, plate) + stock(loads, plate) + cut.count_of(plate) == supply(job, plate)
     }
 
-    while next_truck < loads.size and loads[next_truck].is_empty() { next_truck += 1 }
-    is_truck_waiting = next_truck < loads.size and job.trucks[next_truck].cuts_before <= cut.size
     match lift.from {
       :stack(from) => if from >= stacks.size or stacks[from].pop() != lift.plate { return none }
       :truck(truck) => {
-        if not is_truck_waiting or truck != next_truck { return none }
+        if waiting_truck(job, loads, cut.size, edit next_truck) != truck { return none }
         if loads[truck].pop() != lift.plate { return none }
       }
     }
 
     match lift.to {
       :cutter => {
-        if is_truck_waiting { return none }
+        if waiting_truck(job, loads, cut.size, edit next_truck) is not none { return none }
         cut.push(lift.plate)
       }
       :stack(to) => {

@@ -95,10 +95,50 @@ test "a truck waits for earlier ones, and an empty one holds nothing up" {
   expect Plan.checked(job, both.reversed()) is none
 }
 
-test "a delivered plate never goes straight to the cutter" {
-  job = with_trucks(job_of([[]], [small]), [(0, [small])])
-  expect Plan.checked(job, [unload(small, 0, 0), cut(small, 0)]) is not none
-  expect Plan.checked(job, [Lift { plate: small, from: :truck(0), to: :cutter }]) is none
+fn straight(plate: Plate, truck: Size) -> Lift { Lift { plate, from: :truck(truck), to: :cutter } }
+
+test "a delivered plate may go straight to the cutter, and is cut just once" {
+  job = with_trucks(job_of([[small], []], [small]), [(0, [small])])
+  expect Plan.checked(job, [straight(small, 0)])?.final_stacks == [[small], []]
+  expect Plan.checked(job, [unload(small, 0, 1), cut(small, 1)])?.final_stacks == [[small], []]
+  expect Plan.checked(job, [unload(small, 0, 1), cut(small, 0)])?.final_stacks == [[], [small]]
+  expect Plan.checked(job, [straight(small, 0), unload(small, 0, 1)]) is none
+  expect Plan.checked(Job { ..job, cuts: [small, small] }, [straight(small, 0); 2]) is none
+}
+
+test "a plate that goes straight is on top of a truck that has come, and is needed next" {
+  covered = with_trucks(job_of([[]], [small]), [(0, [small, long])])
+  expect Plan.checked(covered, [unload(long, 0, 0), straight(small, 0)]) is not none
+  expect Plan.checked(covered, [straight(small, 0), unload(long, 0, 0)]) is none
+
+  late = with_trucks(job_of([[long]], [small, long]), [(1, [small])])
+  expect Plan.checked(late, [straight(small, 0), cut(long, 0)]) is none
+
+  early = with_trucks(job_of([[long]], [long, small]), [(0, [small])])
+  expect Plan.checked(early, [straight(small, 0), cut(long, 0)]) is none
+  expect Plan.checked(early, [cut(long, 0), straight(small, 0)]) is none
+}
+
+test "a plate doesn't go straight while another waits, on its own truck or the next" {
+  job = job_of([[]], [small])
+  beneath = with_trucks(job, [(0, [long, small])])
+  expect Plan.checked(beneath, [straight(small, 0), unload(long, 0, 0)]) is none
+
+  behind = with_trucks(job, [(0, [small]), (0, []), (0, [long])])
+  expect Plan.checked(behind, [straight(small, 0), unload(long, 2, 0)]) is none
+  expect Plan.checked(behind, [unload(long, 2, 0), straight(small, 0)]) is none
+
+  later = with_trucks(job, [(0, [small]), (0, []), (1, [long])])
+  expect Plan.checked(later, [straight(small, 0), unload(long, 2, 0)]) is not none
+}
+
+test "a plate that goes straight needs no stack, and no limit applies to it" {
+  job = Job {
+    ..with_trucks(job_of([], [thick]), [(0, [thick])]),
+    limits: Limits { height: 1, overhang: 0 },
+  }
+
+  expect Plan.checked(job, [straight(thick, 0)]) is not none
 }
 
 test "a delivered plate keeps the limits, and room can be made while its truck waits" {

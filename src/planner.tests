@@ -51,7 +51,7 @@ test "with trucks too, the extra lifts are at least halved" {
     comparison = compare(job, 1_000_000)
     needed = job.cuts.size + job.delivery_count()
     old_extra += lifts_of(comparison.old_plan).size - needed
-    new_extra += comparison.plan.lifts.size - needed
+    new_extra += comparison.plan.lifts.size - (needed - job.straight_count())
   }
 
   expect 2 * new_extra <= old_extra

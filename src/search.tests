@@ -30,6 +30,11 @@ test "it keeps a stack free for a later truck" {
   expect lifts_for(lettered_job("|A", "(b)(CC)", height: 2)) == "b:t0>1 C:t1>0 C:t1>0"
 }
 
+test "it stacks a plate that could go straight, if only cutting one from the yard gives a plan" {
+  expect lifts_for(lettered_job("AB|C", "(A)A(ddd)B", height: 3))
+    == "A:t0>1 B:0>1 A:0>cut d:t1>0 d:t1>0 d:t1>0 B:1>cut"
+}
+
 test "in a tiny yard it finds a shortest plan, whenever there's one" (seed: u32) {
   for job in with_and_without_trucks(tiny_job(seed), seed) {
     found = shortest(job, lower_limit: 0, 20_000_000)

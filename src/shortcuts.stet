@@ -104,13 +104,13 @@ fn Sweep.advance(edit self, step: Size) {
 
     next = @next_lifts[step] else break
     onward = @lift_at(next)
-    :stack(to) = onward.to else break
     if lift.from is :truck(_) and @only_rearranges(step + 1, next) {
       @lifts[step] = none
       @lifts[next] = Lift { ..onward, from: lift.from }
       return
     }
 
+    :stack(to) = onward.to else break
     if not @could_hold(to, lift.plate, step) { break }
     lift.to = onward.to
     @lifts[step] = lift

@@ -41,9 +41,13 @@ test "a plate still makes way if the stack would be too high with it" {
   expect without_stops("AB|CC|D", "A", "12 01 0c", height: 2) == "C:1>2 B:0>1 A:0>cut"
 }
 
-test "a delivered plate goes straight to its last stack, but not to the cutter" {
+test "a delivered plate goes straight to its last stack" {
   expect without_stops("A|", "(B)AB", "t0 01 0c 1c") == "B:t0>1 A:0>cut B:1>cut"
-  expect without_stops("|", "(B)B", "t0 01 1c") == "B:t0>1 B:1>cut"
+}
+
+test "a delivered plate goes straight to the cutter, but not ahead of another plate" {
+  expect without_stops("|", "(B)B", "t0 01 1c") == "B:t0>cut"
+  expect without_stops("|", "(AB)B", "t0 t1 0c") == "B:t0>0 A:t0>1 B:0>cut"
 }
 
 test "a delivered plate waits on its truck while room is made, but not for a cut or another plate" {
