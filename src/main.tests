@@ -392,3 +392,208 @@ test "a stack can't have a truck's name" with scenarios {
     """
   expect_result(job, refusal(2, "line 6: north is the name of both a stack and a truck"))
 }
+
+test "a plate that no stack can take goes straight to the cutter" with scenarios {
+  job = """
+    height: 30
+    overhang: 500
+    plate deck: 6000 x 2000 x 12
+    plate hull: 6000 x 2000 x 20
+    plate shell: 12000 x 2500 x 40
+    stack west: deck
+    stack east: hull
+    cut: deck
+    truck mill: shell
+    cut: shell hull
+    """
+  stdout = """
+    Lifts
+    1  deck   west  -> cutter
+    2  shell  mill  -> cutter
+    3  hull   east  -> cutter
+
+    Final stacks, from the ground up
+    stack west:
+    stack east:
+
+    Number of lifts
+    old module:  stuck at truck mill
+    new plan:    3, the fewest possible
+    lower limit: 3
+
+    """
+  expect_result(job, CommandResult { stdout })
+}
+
+test "a plate goes straight, and leaves the room for digging" with scenarios {
+  job = """
+    height: 45
+    overhang: 500
+    plate deck: 6000 x 2000 x 12
+    plate hull: 6000 x 2000 x 20
+    plate keel: 6000 x 2000 x 25
+    plate tab: 2500 x 1250 x 8
+    stack west: deck hull
+    stack east: tab
+    truck mill: keel
+    cut: keel tab deck
+    """
+  stdout = """
+    Lifts
+    1  keel  mill  -> cutter
+    2  tab   east  -> cutter
+    3  hull  west  -> east
+    4  deck  west  -> cutter
+
+    Final stacks, from the ground up
+    stack west:
+    stack east: hull
+
+    Number of lifts
+    old module:  stuck at truck mill
+    new plan:    4, the fewest possible
+    lower limit: 4
+
+    """
+  expect_result(job, CommandResult { stdout })
+}
+
+test "a job with no stacks has a plan if every plate goes straight" with scenarios {
+  job = """
+    height: 45
+    overhang: 500
+    plate deck: 6000 x 2000 x 12
+    plate keel: 6000 x 2000 x 25
+    truck monday: keel
+    cut: keel
+    truck friday: deck
+    cut: deck
+    """
+  stdout = """
+    Lifts
+    1  keel  monday  -> cutter
+    2  deck  friday  -> cutter
+
+    Final stacks, from the ground up
+
+    Number of lifts
+    old module:  stuck at truck monday
+    new plan:    2, the fewest possible
+    lower limit: 2
+
+    """
+  expect_result(job, CommandResult { stdout })
+}
+
+test "the last plate of two trucks goes straight, and an empty truck doesn't stop it"
+    with scenarios {
+  job = """
+    height: 45
+    overhang: 500
+    plate deck: 6000 x 2000 x 12
+    plate hull: 6000 x 2000 x 20
+    plate keel: 6000 x 2000 x 25
+    plate rib: 5500 x 1800 x 10
+    plate tab: 2500 x 1250 x 8
+    stack west: deck
+    stack east: tab
+    truck early: hull
+    truck late: keel rib
+    truck spare:
+    cut: keel rib hull
+    """
+  stdout = """
+    Lifts
+    1  hull  early  -> west
+    2  rib   late   -> west
+    3  keel  late   -> cutter
+    4  rib   west   -> cutter
+    5  hull  west   -> cutter
+
+    Final stacks, from the ground up
+    stack west: deck
+    stack east: tab
+
+    Number of lifts
+    old module:  stuck at truck late
+    new plan:    5, the fewest possible
+    lower limit: 5
+
+    """
+  expect_result(job, CommandResult { stdout })
+}
+
+test "a truck doesn't wait for a cut so that its plate can go straight" with scenarios {
+  job = """
+    height: 45
+    overhang: 500
+    plate hull: 6000 x 2000 x 20
+    plate keel: 6000 x 2000 x 25
+    plate tab: 2500 x 1250 x 8
+    stack west: hull
+    stack east: tab
+    truck mill: keel
+    cut: tab keel
+    """
+  stdout = """
+    Lifts
+    1  keel  mill  -> west
+    2  tab   east  -> cutter
+    3  keel  west  -> cutter
+
+    Final stacks, from the ground up
+    stack west: hull
+    stack east:
+
+    Number of lifts
+    old module:  3
+    new plan:    3, the fewest possible
+    lower limit: 3
+
+    """
+  expect_result(job, CommandResult { stdout })
+}
+
+test "a plate can't go straight to a cut that comes before its truck" with scenarios {
+  job = """
+    height: 45
+    overhang: 500
+    plate deck: 6000 x 2000 x 12
+    plate keel: 6000 x 2000 x 25
+    stack west: deck
+    cut: keel
+    truck mill: keel
+    """
+  expect_result(job, refusal(2, "cut 1 needs keel, but there's none until truck mill comes"))
+}
+
+test "a truck's top plate is stacked if the cut would leave another plate waiting" with scenarios {
+  job = """
+    height: 45
+    overhang: 500
+    plate hull: 6000 x 2000 x 20
+    plate keel: 6000 x 2000 x 25
+    stack west:
+    stack east:
+    truck mill: hull keel
+    cut: keel hull
+    """
+  stdout = """
+    Lifts
+    1  keel  mill  -> west
+    2  hull  mill  -> east
+    3  keel  west  -> cutter
+    4  hull  east  -> cutter
+
+    Final stacks, from the ground up
+    stack west:
+    stack east:
+
+    Number of lifts
+    old module:  5
+    new plan:    4, the fewest possible
+    lower limit: 4
+
+    """
+  expect_result(job, CommandResult { stdout })
+}
