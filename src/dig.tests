@@ -1,7 +1,7 @@
 import random
 import ./plan { Plan }
 import ./reservations
-import ./samples { in_letters, lettered_job, tiny_job, trucked }
+import ./samples { in_letters, just_in_time, lettered_job, tiny_job, trucked }
 
 fn started(job: Job) -> Dig {
   var rng = random.new(1)
@@ -64,7 +64,7 @@ test "a stack is cleared if none can take a delivered plate" {
 }
 
 test "if it finishes a job with trucks, its plan is legal" (seed: u32) {
-  job = trucked(tiny_job(seed), seed)
+  job = each(trucked(tiny_job(seed), seed), just_in_time(tiny_job(seed), seed))
   dig = finished(job)
   expect (Plan.checked(job, dig.lifts) is not none) == (dig.work_left() == 0)
 }

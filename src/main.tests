@@ -5,7 +5,7 @@ import ./job_text { plate_of_kind, with_names, written }
 import ./old_model { modeled_plan }
 import ./old_module { OldModule }
 import ./plan { Plan }
-import ./samples { tiny_job, trucked }
+import ./samples { just_in_time, tiny_job, trucked }
 import ./yard { Lift }
 
 const monday = """
@@ -160,7 +160,8 @@ fn read_lift(named: job_file.NamedJob, number: Int, line: Str) -> Lift {
 
 test "a drawn job's printed plan can be followed, and leaves the printed stacks" (seed: u32)
     with scenarios {
-  named = with_names(each(tiny_job(seed), trucked(tiny_job(seed), seed)), seed)
+  job = tiny_job(seed)
+  named = with_names(each(job, trucked(job, seed), just_in_time(job, seed)), seed)
   with_tool(() => {
     result = run_command("--effort 1", input: written(named, seed))
     fewest = fewest_lifts(named.job) else {

@@ -194,4 +194,26 @@ pub fn trucked(job: Job, seed: u32) -> Job {
   Job { ..changed, trucks }
 }
 
-pub fn with_and_without_trucks(job: Job, seed: u32) -> List<Job> { [job, trucked(job, seed)] }
+// Has about half of the cuts' plates come just when they're needed, on a truck's bed, instead of
+// lying in the yard. Now and then a plate that no cut needs comes on top.
+pub fn just_in_time(job: Job, seed: u32) -> Job {
+  var rng = random.new(seed ^ 2), stacks = copy job.stacks, trucks = List<Truck>()
+  for cuts_before, wanted in job.cuts {
+    if rng.below(2) == 0 { continue }
+    holder = stacks.find_where(stack => stack.has(wanted)) else panic("the yard has every cut")
+    level = stacks[holder].find(wanted) else panic("this stack has one")
+    var load: List<Plate> = [stacks[holder].remove(level)]
+    edit other = stacks[rng.below(job.stacks.size)]
+    if other.last() is some(top) and not job.cuts.has(top) {
+      load.push(other.remove(other.size - 1))
+    }
+
+    trucks.push(Truck { load, cuts_before })
+  }
+
+  Job { ..job, stacks, trucks }
+}
+
+pub fn with_and_without_trucks(job: Job, seed: u32) -> List<Job> {
+  [job, trucked(job, seed), just_in_time(job, seed)]
+}

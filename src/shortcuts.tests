@@ -75,6 +75,13 @@ test "any legal plan is still legal without its stops" (seed: u32) {
       continue
     }
 
+    if has_trucks and rng.below(20) == 0 {
+      trucks.push(Truck { load: [plate], cuts_before: cuts.size })
+      cuts.push(plate)
+      lifts.push(Lift { plate, from: :truck(trucks.size - 1), to: :cutter })
+      continue
+    }
+
     if rng.below(20) == 0 {
       cuts.push(plate)
       lifts.push(Lift { plate, from: :stack(from), to: :cutter })
