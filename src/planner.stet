@@ -3,6 +3,7 @@ import ./lower_limit
 import ./old_module { OldModule, OldPlan }
 import ./plan { Plan, is_legal, no_plan_beats }
 import ./search
+import ./shortcuts
 import ./yard { Job, Lift }
 
 pub type Comparison {
@@ -47,7 +48,11 @@ fn shorter_plan(job: Job, old_plan: OldPlan, found: List<Lift>?) -> Plan {
   :finished(old_lifts) = old_plan else { return new else fail NoPlan {} }
 
   previous = Plan.checked(job, old_lifts) else fail Bug.illegal_old_plan
-  if new is some(plan) and plan.lifts.size <= old_lifts.size { plan } else { previous }
+  if new is some(plan) and plan.lifts.size <= old_lifts.size { return plan }
+  if job.straight_count() == 0 { return previous }
+
+  // The old module stacks every delivered plate, even one that it then picks straight up to cut.
+  Plan.checked(job, shortcuts.shortened(job, old_lifts)) else fail Bug.illegal_new_plan
 }
 
 // More `steps` give the search, and the lower limit, more time.

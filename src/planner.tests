@@ -99,6 +99,11 @@ test "the old plan is kept if the search finds a longer one, or none" {
   expect shorter_plan(job, old_plan, none).lifts == lifts_of(old_plan)
 }
 
+test "a plate still goes straight to the cutter if the old plan is kept" {
+  job = lettered_job("B", "(A)AB")
+  expect in_letters(shorter_plan(job, OldModule.plan(job), none).lifts) == "A:t0>cut B:0>cut"
+}
+
 test "a mistake by either planner, or a refusal by the old check, gives no plan" {
   job = lettered_job("AB|", "A")
   from_beneath: List<Lift> = [Lift { plate: job.cuts[0], from: :stack(0), to: :cutter }]

@@ -123,6 +123,8 @@ fn Sweep.advance(edit self, step: Size) {
 
 // Returns the legal plan `lifts` without its needless stops.
 pub fn shortened(job: Job, lifts: [Lift]) -> List<Lift> {
+  claim result.size <= lifts.size
+
   // Taking out one stop can make an earlier one needless.
   var kept = copy lifts
   loop {
