@@ -318,7 +318,7 @@ pub fn Dig.after(self, choice: Choice) -> Dig? {
 
 // Returns a hash of where the plates lie. A collision would only make the search skip a layout.
 pub fn Dig.fingerprint(self) -> u64 {
-  var hash = mixed(0, u64(@unloaded))
+  var hash = u64(@unloaded) << 32  // This is in the high bits, where it can't pass for a plate.
   for stack in @stacks {
     for layer in stack { hash = mixed(hash, u64(layer.plate.kind) + 2) }
     hash = mixed(hash, 1)

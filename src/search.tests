@@ -35,6 +35,12 @@ test "it stacks a plate that could go straight, if only cutting one from the yar
     == "A:t0>1 B:0>1 A:0>cut d:t1>0 d:t1>0 d:t1>0 B:1>cut"
 }
 
+test "it doesn't mistake a layout for one that it saw before a truck was unloaded" {
+  var job = lettered_job("|bAA", "(bB)AbB(BA)BAb")
+  job.limits.overhang = 1000
+  expect lifts_for(job).ends_with("A:t1>0 B:t1>cut A:1>cut b:1>cut")
+}
+
 test "in a tiny yard it finds a shortest plan, whenever there's one" (seed: u32) {
   for job in with_and_without_trucks(tiny_job(seed), seed) {
     found = shortest(job, lower_limit: 0, 20_000_000)
