@@ -11,9 +11,11 @@
 // A real plan is one such way for each stack, in which every price is earned exactly once. So
 // whatever the prices are, its extra lifts cost at least the prices plus the stacks' cheapest ways.
 // Adjusting the prices only makes that limit tighter.
-import ./plan { are_safe, is_legal, load_after, no_plan_beats, sent_to_cutter, stack_after }
+import ./plan {
+  are_safe, goes_straight, is_legal, load_after, no_plan_beats, sent_to_cutter, stack_after,
+}
 import ./truck_offers
-import ./yard { Job, Lift, Plate }
+import ./yard { Job, Lift, Plate, could_go_straight, straight_cuts }
 
 part proofs/lower_limit
 
@@ -193,10 +195,17 @@ fn unloading_cost(job: Job, kind_count: Size, prices: [Int]) -> Int {
 // Returns how much less the trucks cost if each plate that could go straight to the cutter does. It
 // then takes no extra lift, and earns its own cut's price in place of the best one.
 fn straight_saving(job: Job, kind_count: Size, prices: [Int]) -> Int {
+  proved require prices.size <= job.cuts.size
+  spec priced = priced_cuts(job.cuts, prices.size)
+  claim result == saving_from(job, 0, priced, prices)
+
   if job.trucks.is_empty() { return 0 }
   straight = job.straight_trucks()
   var best_prices = List.filled(kind_count, 0), saving = 0
   for cut, wanted in reverse job.cuts {
+    invariant saving == saving_from(job, cut, priced, prices)
+    invariant are_best_prices(best_prices, cuts_after(priced, cut), prices)
+
     price = if cut < prices.size { prices[cut] } else { 0 }
     best_prices[wanted.kind] = max(best_prices[wanted.kind], price)
     if straight[cut] is not none { saving += lift_cost - best_prices[wanted.kind] + price }
@@ -235,15 +244,16 @@ fn price_round(job: Job, horizon: Horizon, prices: [Int]) -> (Int, List<Int>) {
 pub fn lifts_needed(job: Job, steps: Int) -> Int {
   // That the limit counts digging too is only tested.
   claim no_plan_beats(job, result)
-  claim result >= job.cuts.size + job.delivery_count() - job.straight_count()
+  claim result >= job.cuts.size + job.delivery_count() - straight_cuts(job, 0)
 
   prove every lifts: List<Lift> {
     if is_legal(job, lifts) {
-      lifts.size >= job.cuts.size + job.delivery_count() - job.straight_count()
+      lifts.size >= job.cuts.size + job.delivery_count() - straight_cuts(job, 0)
     }
   } by {
     whole_plan(job, lifts, [])
     without_prices(job, 0)
+    saving_without_prices(job, 0)
   }
 
   horizon = Horizon.new(job, steps / min_rounds)

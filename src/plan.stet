@@ -1,6 +1,6 @@
 // A list of lifts that has been checked against the rules. Planners only propose lifts, and nothing
 // outside this module can make a Plan without the check.
-import ./yard { Job, Lift, Limits, Plate }
+import ./yard { Job, Lift, Limits, Plate, Truck, last_unloaded }
 
 pub type Plan {
   pub readonly job: Job,
@@ -186,4 +186,48 @@ pub proof fn keeps_its_turn(plan: Plan, at: Size, step: Size) {
   claim if cuts_made > truck.cuts_before { load.size == 0 }
 
   if step > 0 { keeps_its_turn(plan, at, step - 1) }
+}
+
+// A truck only loses plates from the top, and until it's empty it holds up the later cuts and
+// trucks.
+proof fn unloads_in_order(job: Job, lifts: [Lift], at: Size) {
+  require at < job.trucks.size, are_safe(job, lifts)
+
+  spec load = load_after(job, lifts, at)
+  claim load.is_prefix_of(job.trucks[at].load)
+  claim if load.size > 0 { sent_to_cutter(lifts).size <= job.trucks[at].cuts_before }
+  claim every later in at + 1..job.trucks.size {
+    if load.size > 0 { load_after(job, lifts, later) == job.trucks[later].load }
+  }
+
+  if lifts.size > 0 { unloads_in_order(job, lifts[..lifts.size - 1], at) }
+}
+
+proof fn is_last_unloaded(trucks: [Truck], at: Size) {
+  require at < trucks.size, trucks[at].load.size > 0
+  require every later in at + 1..trucks.size {
+    trucks[later].cuts_before != trucks[at].cuts_before or trucks[later].load.size == 0
+  }
+
+  claim last_unloaded(trucks, trucks[at].cuts_before) == trucks[at].load[0]
+
+  if at + 1 < trucks.size { is_last_unloaded(trucks[..trucks.size - 1], at) }
+}
+
+// A plate that goes straight to the cutter is all that's left on its truck, and the last to be
+// unloaded before its cut. The lift takes it off the truck, and leaves every stack as it was.
+pub proof fn goes_straight(job: Job, earlier: [Lift], lift: Lift, at: Size) {
+  require are_safe(job, earlier + [lift]), lift.from == :truck(at), lift.to is :cutter
+
+  spec cut = sent_to_cutter(earlier).size
+  claim load_after(job, earlier, at) == [lift.plate]
+    and load_after(job, earlier + [lift], at).size == 0
+  claim job.trucks[at].cuts_before == cut and last_unloaded(job.trucks, cut) == lift.plate
+  claim every stack in 0..job.stacks.size {
+    stack_after(job, earlier + [lift], stack) == stack_after(job, earlier, stack)
+  }
+
+  prove is_safe(job, earlier, lift) and are_safe(job, earlier)
+  unloads_in_order(job, earlier, at)
+  is_last_unloaded(job.trucks, at)
 }

@@ -4,7 +4,7 @@ import ./old_module { OldModule, OldPlan }
 import ./plan { Plan, is_legal, no_plan_beats }
 import ./search
 import ./shortcuts
-import ./yard { Job, Lift }
+import ./yard { Job, Lift, straight_cuts }
 
 pub type Comparison {
   pub readonly plan: Plan,
@@ -25,7 +25,7 @@ pub type Comparison {
   claim @lower_limit
     >= @plan.job.cuts.size
       + @plan.job.trucks.sum(truck => truck.load.size)
-      - @plan.job.straight_count()
+      - straight_cuts(@plan.job, 0)
 
 pub data NoPlan {}
 

@@ -54,11 +54,37 @@ pub fn Job.tallest(self) -> Int { @stacks.map(stack => stack.size).max() else 0 
 // Returns how many plates the trucks bring.
 pub fn Job.delivery_count(self) -> Int { @trucks.sum(truck => truck.load.size) }
 
+// The last plate to come off the trucks that come just before this cut.
+pub spec fn last_unloaded(trucks: [Truck], cut: Int) -> Plate? {
+  truck = try trucks.last()
+  if truck.cuts_before == cut and truck.load.size > 0 { return truck.load[0] }
+  last_unloaded(trucks[..trucks.size - 1], cut)
+}
+
+pub spec fn could_go_straight(job: Job, cut: Int) -> Bool {
+  job.cuts.get(cut) is some(wanted) and last_unloaded(job.trucks, cut) == wanted
+}
+
+// How many of the cuts from `first` on a plate could go straight to.
+pub spec fn straight_cuts(job: Job, first: Int) -> Int {
+  decreases job.cuts.size - first
+
+  if first >= job.cuts.size { return 0 }
+  Int(could_go_straight(job, first)) + straight_cuts(job, first + 1)
+}
+
 // Returns, for each cut, the truck whose plate could go straight to it, if there is one. No cut is
 // made while a truck waits, so that has to be the last plate to be unloaded before the cut.
 pub fn Job.straight_trucks(self) -> List<Size?> {
+  claim result.size == @cuts.size
+  claim every cut, truck in result { (truck is not none) == could_go_straight(self, cut) }
+
   var straight = List<Size?>.filled(@cuts.size, none)
   for at, truck in @trucks {
+    invariant straight.size == @cuts.size and every cut, found in straight {
+      (found is not none) == (last_unloaded(@trucks[..at], cut) == @cuts[cut])
+    }
+
     on_bed = truck.load.first() else continue
     wanted = @cuts.get(truck.cuts_before) else continue
     straight[truck.cuts_before] = if on_bed == wanted { at } else { none }
@@ -68,4 +94,15 @@ pub fn Job.straight_trucks(self) -> List<Size?> {
 }
 
 // Returns how many plates could go straight from a truck to the cutter.
-pub fn Job.straight_count(self) -> Int { @straight_trucks().count(truck => truck is not none) }
+pub fn Job.straight_count(self) -> Int {
+  claim result == straight_cuts(self, 0)
+
+  var count = 0
+  for cut, truck in reverse @straight_trucks() {
+    invariant count == straight_cuts(self, cut)
+
+    count += Int(truck is not none)
+  }
+
+  count
+}

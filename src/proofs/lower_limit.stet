@@ -5,6 +5,10 @@
 // at least the cut's price, and any other lift lowers it by at most `lift_cost`. It ends at zero,
 // once the priced cuts are made. So the other lifts cost at least the prices plus the total at the
 // start.
+//
+// A cut that a plate could go straight to is the exception. Whether its plate comes from the truck
+// or from a stack, the total rises by at least that plate's best price less `lift_cost`. What this
+// falls short of the cut's own price is taken off, as its saving.
 part of lower_limit
 
 // The first `count` cuts of the list.
@@ -115,6 +119,18 @@ spec fn trucks_cost(job: Job, lifts: [Lift], first: Int, priced: [Opening], pric
     + trucks_cost(job, lifts, first + 1, priced, prices)
 }
 
+// The saving for the cuts from `first` on.
+spec fn saving_from(job: Job, first: Size, priced: [Opening], prices: [Int]) -> Int {
+  decreases job.cuts.size - first
+  claim if job.trucks.size == 0 { result == 0 }
+
+  wanted = job.cuts.get(first) else return 0
+  later = saving_from(job, first + 1, priced, prices)
+  if not could_go_straight(job, first) { return later }
+  price = prices.get(first) else 0
+  later + lift_cost - best_price_for(wanted.kind, cuts_after(priced, first), prices) + price
+}
+
 proof fn after_setting_aside(
   job: Job,
   lifts: [Lift],
@@ -204,6 +220,30 @@ proof fn without_prices(job: Job, first: Int) {
   if first < job.trucks.size { without_prices(job, first + 1) }
 }
 
+proof fn saving_without_prices(job: Job, first: Size) {
+  decreases job.cuts.size - first
+  claim saving_from(job, first, [], []) == lift_cost * straight_cuts(job, first)
+
+  if first < job.cuts.size { saving_without_prices(job, first + 1) }
+}
+
+proof fn after_going_straight(
+  job: Job,
+  lifts: [Lift],
+  lift: Lift,
+  count: Int,
+  ahead: [Opening],
+  prices: [Int],
+) {
+  require lift.from is :truck(_) and lift.to is :cutter and ahead.size > 0
+  claim yard_cost(job, lifts + [lift], count, ahead[1..], prices)
+    >= yard_cost(job, lifts, count, ahead, prices)
+
+  if count > 0 {
+    after_going_straight(job, lifts, lift, count - 1, ahead, prices)
+  }
+}
+
 proof fn after_cutting(
   job: Job,
   lifts: [Lift],
@@ -216,9 +256,12 @@ proof fn after_cutting(
   require lift.from is :stack(origin) and origin == from
   require lift.to is :cutter and stack_after(job, lifts, from).last() == lift.plate
   require ahead.size > 0 and ahead[0].kind == lift.plate.kind
+
+  // The stack could have earned the cut's price, or set the plate aside for the best one.
+  spec gain =
+    max(price_of(ahead[0], prices), best_price_for(lift.plate.kind, ahead, prices) - lift_cost)
   claim yard_cost(job, lifts + [lift], count, ahead[1..], prices)
-    >= yard_cost(job, lifts, count, ahead, prices)
-      + if from < count { price_of(ahead[0], prices) } else { 0 }
+    >= yard_cost(job, lifts, count, ahead, prices) + if from < count { gain } else { 0 }
 
   if count <= 0 { return }
   after_cutting(job, lifts, lift, from, count - 1, ahead, prices)
@@ -240,9 +283,11 @@ proof fn so_far(job: Job, lifts: [Lift], prices: [Int]) {
   claim prices[..made].sum()
       + yard_cost(job, [], job.stacks.size, priced, prices)
       + trucks_cost(job, [], 0, priced, prices)
+      - saving_from(job, 0, priced, prices)
     <= (lifts.size - sent_to_cutter(lifts).size) * lift_cost
       + yard_cost(job, lifts, job.stacks.size, priced[made..], prices)
       + trucks_cost(job, lifts, 0, priced, prices)
+      - saving_from(job, sent_to_cutter(lifts).size, priced, prices)
 
   if lifts.size == 0 { return }
 
@@ -262,6 +307,13 @@ proof fn so_far(job: Job, lifts: [Lift], prices: [Int]) {
       after_unloading(job, earlier, lift, to, job.stacks.size, priced[made..], prices)
       came = min(job.trucks[at].cuts_before, prices.size)
       best_price_only_falls(lift.plate.kind, priced, came, made, prices)
+    } else {
+      goes_straight(job, earlier, lift, at)
+      if sent_to_cutter(earlier).size < prices.size {
+        after_going_straight(job, earlier, lift, job.stacks.size, priced[made - 1..], prices)
+      } else {
+        nothing_ahead(job, lifts, job.stacks.size, prices)
+      }
     }
   }
 }
@@ -271,6 +323,7 @@ proof fn whole_plan(job: Job, lifts: [Lift], prices: [Int]) {
   claim prices.sum()
       + yard_cost(job, [], job.stacks.size, priced_cuts(job.cuts, prices.size), prices)
       + trucks_cost(job, [], 0, priced_cuts(job.cuts, prices.size), prices)
+      - saving_from(job, 0, priced_cuts(job.cuts, prices.size), prices)
     <= (lifts.size - job.cuts.size) * lift_cost
 
   so_far(job, lifts, prices)
