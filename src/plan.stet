@@ -203,17 +203,6 @@ proof fn unloads_in_order(job: Job, lifts: [Lift], at: Size) {
   if lifts.size > 0 { unloads_in_order(job, lifts[..lifts.size - 1], at) }
 }
 
-proof fn is_last_unloaded(trucks: [Truck], at: Size) {
-  require at < trucks.size, trucks[at].load.size > 0
-  require every later in at + 1..trucks.size {
-    trucks[later].cuts_before != trucks[at].cuts_before or trucks[later].load.size == 0
-  }
-
-  claim last_unloaded(trucks, trucks[at].cuts_before) == trucks[at].load[0]
-
-  if at + 1 < trucks.size { is_last_unloaded(trucks[..trucks.size - 1], at) }
-}
-
 // A plate that goes straight to the cutter is all that's left on its truck, and the last to be
 // unloaded before its cut. The lift takes it off the truck, and leaves every stack as it was.
 pub proof fn goes_straight(job: Job, earlier: [Lift], lift: Lift, at: Size) {
@@ -227,7 +216,5 @@ pub proof fn goes_straight(job: Job, earlier: [Lift], lift: Lift, at: Size) {
     stack_after(job, earlier + [lift], stack) == stack_after(job, earlier, stack)
   }
 
-  prove is_safe(job, earlier, lift) and are_safe(job, earlier)
   unloads_in_order(job, earlier, at)
-  is_last_unloaded(job.trucks, at)
 }

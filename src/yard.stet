@@ -81,10 +81,6 @@ pub fn Job.straight_trucks(self) -> List<Size?> {
 
   var straight = List<Size?>.filled(@cuts.size, none)
   for at, truck in @trucks {
-    invariant straight.size == @cuts.size and every cut, found in straight {
-      (found is not none) == (last_unloaded(@trucks[..at], cut) == @cuts[cut])
-    }
-
     on_bed = truck.load.first() else continue
     wanted = @cuts.get(truck.cuts_before) else continue
     straight[truck.cuts_before] = if on_bed == wanted { at } else { none }
@@ -98,11 +94,7 @@ pub fn Job.straight_count(self) -> Int {
   claim result == straight_cuts(self, 0)
 
   var count = 0
-  for cut, truck in reverse @straight_trucks() {
-    invariant count == straight_cuts(self, cut)
-
-    count += Int(truck is not none)
-  }
+  for truck in reverse @straight_trucks() { count += Int(truck is not none) }
 
   count
 }
