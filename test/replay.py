@@ -37,16 +37,21 @@ def make_mixed_job(seed):
     return 330, sizes, stacks, [(None, cuts)]
 
 
-def with_trucks(job, truck_count, load_size):
-    """Replaces the job's cuts with as many again, among trucks. Some need delivered plates."""
+def with_trucks(job, truck_count, load_size, is_just_in_time=False):
+    """Replaces the job's cuts with as many again, among trucks. Some need delivered plates.
+
+    A truck that's just in time has the next cut's plate on its bed.
+    """
     height, sizes, stacks, [(_, old_cuts)] = job
     rng = random.Random(truck_count)
     stock = [plate for stack in stacks.values() for plate in stack]
     schedule = []
     for number in range(truck_count):
         load = rng.choices(list(sizes), k=load_size)
-        stock += load
-        cuts = [stock.pop(rng.randrange(len(stock))) for _ in range(len(old_cuts) // truck_count)]
+        cuts = load[:1] if is_just_in_time else []
+        stock += load[len(cuts):]
+        while len(cuts) < len(old_cuts) // truck_count:
+            cuts.append(stock.pop(rng.randrange(len(stock))))
         schedule += [(f"t{number}", load), (None, cuts)]
     return height, sizes, stacks, schedule
 
@@ -56,6 +61,12 @@ def tasks(schedule):
     return [
         (truck, plate) for truck, plates in schedule for plate in (plates[::-1] if truck else plates)
     ]
+
+
+def could_go_straight(schedule):
+    """Counts the delivered plates whose cut is the very next thing that's due."""
+    due = tasks(schedule)
+    return sum(1 for (truck, plate), then in zip(due, due[1:]) if truck and then == (None, plate))
 
 
 def stack_lines(stacks):
@@ -130,7 +141,6 @@ def check(height, sizes, stacks, schedule, is_old_stuck=False):
             done.append((origin, plate))
 
         if destination == "cutter":
-            assert origin in stacks, line
             done.append((None, plate))
             continue
 
@@ -141,8 +151,9 @@ def check(height, sizes, stacks, schedule, is_old_stuck=False):
     assert final_stacks == stack_lines(stacks)
     assert counts[0] == f"old module:  {expected_old}", (counts, expected_old)
     new, limit = (int(line.split(":")[1].split(",")[0]) for line in counts[1:])
-    assert len(done) < limit <= new == len(lifts), counts
+    assert len(done) - could_go_straight(schedule) < limit <= new == len(lifts), counts
     assert expected_old.startswith("stuck") if is_old_stuck else new < int(expected_old), counts
+    return sum(line.split()[2] not in stacks and line.endswith("cutter") for line in lifts)
 
 
 check(*make_job(stack_count=20, depth=25, kind_count=100, cut_count=80))
@@ -150,13 +161,18 @@ check(*make_job(stack_count=1000, depth=100, kind_count=10_000, cut_count=10_000
 for seed in range(6):
     check(*make_mixed_job(seed), is_old_stuck=True)
 
-week = with_trucks(make_job(stack_count=12, depth=15, kind_count=60, cut_count=100), 5, 20)
-started = os.times().children_user
-check(*week)
-assert os.times().children_user - started < 10, "a week's plan took more than a few seconds"
+for is_just_in_time in [False, True]:
+    shop = make_job(stack_count=12, depth=15, kind_count=60, cut_count=100)
+    started = os.times().children_user
+    went_straight = check(*with_trucks(shop, 5, 20, is_just_in_time))
+    assert os.times().children_user - started < 10, "a week's plan took more than a few seconds"
+    assert went_straight == (5 if is_just_in_time else 0)
 
 large = make_job(stack_count=200, depth=50, kind_count=1000, cut_count=2000)
 check(*with_trucks(large, truck_count=100, load_size=20))
+
+large = make_job(stack_count=200, depth=50, kind_count=1000, cut_count=2000)
+assert check(*with_trucks(large, truck_count=1000, load_size=2, is_just_in_time=True)) == 1000
 
 job = make_job(stack_count=10, depth=12, kind_count=40, cut_count=50)
 assert run(*job) == run(*job), "the same job got two different plans"
