@@ -93,8 +93,5 @@ pub fn Job.straight_trucks(self) -> List<Size?> {
 pub fn Job.straight_count(self) -> Int {
   claim result == straight_cuts(self, 0)
 
-  var count = 0
-  for truck in reverse @straight_trucks() { count += Int(truck is not none) }
-
-  count
+  @straight_trucks().count(truck => truck is not none)
 }
