@@ -2,7 +2,8 @@
 //
 // Where the rule of thumb is stuck, the search wanders until it finds a way on, and its plan has
 // every turn that it took. A plate needn't stop on a stack if it could spend that time on the stack
-// or truck that it came from, or on the stack that it goes to next.
+// or truck that it came from, or on the stack that it goes to next. So a plate that can wait on its
+// truck until it's cut goes straight to the cutter.
 import ./yard { Job, Lift, Limits, Plate }
 
 // A plan that's being shortened, from its first step to its last.
