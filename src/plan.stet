@@ -1,6 +1,6 @@
 // A list of lifts that has been checked against the rules. Planners only propose lifts, and nothing
 // outside this module can make a Plan without the check.
-import ./yard { Job, Lift, Limits, Plate, Truck, last_unloaded }
+import ./yard { Job, Lift, Limits, Plate, last_unloaded }
 
 pub type Plan {
   pub readonly job: Job,
