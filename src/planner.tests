@@ -194,3 +194,33 @@ test "a yard that has a plan at effort 1 still has one at effort 2" {
   at_first = compare(job, 100_000_000).plan.lifts.size
   expect compare(job, 200_000_000).plan.lifts.size <= at_first
 }
+
+const busy_week = """
+  height: 200
+  overhang: 500
+  plate A: 12000 x 2500 x 30
+  plate B: 10000 x 2500 x 20
+  plate C: 6000 x 2000 x 8
+  plate D: 6000 x 2500 x 15
+  plate E: 6000 x 2000 x 12
+  plate F: 6000 x 2000 x 40
+  plate G: 2500 x 1250 x 8
+  plate H: 12000 x 2500 x 25
+  stack s0: D
+  stack s1: C C
+  stack s2:
+  stack s3:
+  stack s4: A E
+  truck t1: A H C B D D A D F A E D
+  cut: A E
+  truck t2: E H B B F
+  cut: C A C
+  truck t3: A H A E
+  truck t4: C G F A D G A A A
+  cut: F D B
+  """
+
+test "a week that gets its shortest plan at effort 1 gets it at every effort" {
+  effort = each(1, 3, 10)
+  expect compare(job_file.parse(busy_week).job, effort * 100_000_000).plan.lifts.size == 37
+}
