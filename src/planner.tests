@@ -1,7 +1,8 @@
 import ./exhaustive { fewest_lifts }
 import ./job_file
 import ./samples {
-  in_letters, lettered_job, mixed_job, shop_job, tiny_job, trucked, with_and_without_trucks,
+  cramped_week, in_letters, lettered_job, mixed_job, shop_job, tiny_job, trucked,
+  with_and_without_trucks,
 }
 import ./yard { Truck }
 
@@ -223,4 +224,17 @@ const busy_week = """
 test "a week that gets its shortest plan at effort 1 gets it at every effort" {
   effort = each(1, 3, 10)
   expect compare(job_file.parse(busy_week).job, effort * 100_000_000).plan.lifts.size == 37
+}
+
+// A job with no plan counts as longer than any plan.
+fn printed_count(job: Job, few_steps: Int) -> Int {
+  compare(job, few_steps).plan.lifts.size catch NoPlan(_) { Int.max_value() }
+}
+
+test "more effort never lengthens the printed plan, or loses it" (seed: u32) {
+  for week in 0..5 {
+    job = cramped_week(seed +% u32(week))
+    counts = [0, 30_000, 100_000, 300_000, 1_000_000].map(few => printed_count(job, few))
+    expect counts.reversed().is_sorted()
+  }
 }

@@ -160,6 +160,56 @@ pub fn mixed_job(seed: u32) -> (Job, List<Lift>) {
   (Job { limits, stacks, cuts: cuts.reversed() }, lifts.reversed())
 }
 
+const stock_sizes = [
+  (2500, 1250),
+  (3000, 1500),
+  (4000, 2000),
+  (6000, 2000),
+  (6000, 2500),
+  (8000, 2000),
+  (10_000, 2500),
+  (12_000, 2500),
+]
+
+fn stock_plates(count: Size, edit rng: random.Rng) -> List<Plate> {
+  List.filled_by(count, kind => {
+    (length, width) = stock_sizes[rng.below(stock_sizes.size)]
+    Plate { kind, length, width, thickness: rng.between(8, 40) }
+  })
+}
+
+// Adds up to 6 trucks to the yard, each with a few cuts after it. Most have the first one's plate
+// on their bed.
+fn with_week(limits: Limits, stacks: [List<Plate>], kinds: [Plate], edit rng: random.Rng) -> Job {
+  var stock = stacks.flatten(), cuts = List<Plate>(), trucks = List<Truck>()
+  for _ in 0..rng.between(2, 6) {
+    load = List.filled_by(rng.between(1, 7), _ => kinds[rng.below(kinds.size)])
+    trucks.push(Truck { load, cuts_before: cuts.size })
+    is_just_in_time = rng.below(4) > 0
+    if is_just_in_time { cuts.push(load[0]) }
+    stock.extend(load[Int(is_just_in_time)..])
+    for _ in 0..min(rng.between(0, 3), stock.size) {
+      cuts.push(stock.swap_remove(rng.below(stock.size)))
+    }
+  }
+
+  Job { limits, stacks, cuts, trucks }
+}
+
+// Makes a week in a yard of a few stacks of stock sizes, which the trucks nearly fill. There may be
+// no plan.
+pub fn cramped_week(seed: u32) -> Job {
+  var rng = random.new(seed)
+  kinds = stock_plates(rng.between(2, 8), edit rng)
+  stacks = List.filled_by(rng.between(3, 6), _ => {
+    List
+      .filled_by(rng.between(0, 4), _ => kinds[rng.below(kinds.size)])
+      .sorted_by(plate => -plate.length)
+  })
+
+  with_week(Limits { height: rng.between(120, 250), overhang: 500 }, stacks, kinds, edit rng)
+}
+
 // Draws one of the stacks that can take the plate.
 fn stack_for(plate: Plate, stacks: [List<Plate>], limits: Limits, edit rng: random.Rng) -> Size? {
   places = List.filled_by(stacks.size, at => Size(at))
