@@ -37,22 +37,42 @@ pub table Bug           | message: Str {
   limit_too_high        | "the lower limit is above a real plan"
 }
 
-fn shorter_plan(job: Job, old_plan: OldPlan, found: List<Lift>?) -> Plan {
-  claim (fails NoPlan) == (old_plan is :stuck(_) and found is none)
-
-  var new: Plan? = none
-  if found is some(lifts) {
-    new = Plan.checked(job, lifts) else fail Bug.illegal_new_plan
+// Returns the lifts to propose for a plan of the old module's, if it has finished.
+fn from_old_module(job: Job, old_plan: OldPlan, found: search.Found) -> List<Lift>? {
+  claim if succeeds { (result is none) == (old_plan is :stuck(_)) }
+  claim if succeeds and old_plan is :finished(lifts) {
+    is_legal(job, lifts) and result is some(proposed) and proposed.size <= lifts.size
   }
 
-  :finished(old_lifts) = old_plan else { return new else fail NoPlan {} }
+  :finished(lifts) = old_plan else return none
+  if Plan.checked(job, lifts) is none { fail Bug.illegal_old_plan }
 
-  previous = Plan.checked(job, old_lifts) else fail Bug.illegal_old_plan
-  if new is some(plan) and plan.lifts.size <= old_lifts.size { return plan }
-  if job.straight_count() == 0 { return previous }
+  // Shortening a long plan is slow, so it's left out if the search does as well from the start. To
+  // go by the search's best plan would let more effort lose the shortened one.
+  is_beaten = found.first_count is some(count) and count <= lifts.size
+  if is_beaten or job.straight_count() == 0 { return lifts }
 
   // The old module stacks every delivered plate, even one that it then picks straight up to cut.
-  Plan.checked(job, shortcuts.shortened(job, old_lifts)) else fail Bug.illegal_new_plan
+  shortcuts.shortened(job, lifts)
+}
+
+// Of equally short plans, this keeps the first.
+fn shortest_of(job: Job, proposals: [List<Lift>?]) -> Plan {
+  claim (fails NoPlan) == proposals.all(proposal => proposal is none)
+  claim if succeeds {
+    result.job == job and every proposal in proposals {
+      if proposal is some(lifts) { result.lifts.size <= lifts.size }
+    }
+  }
+
+  var best: Plan? = none
+  for proposal in proposals {
+    lifts = proposal else continue
+    if best is some(plan) and plan.lifts.size <= lifts.size { continue }
+    best = Plan.checked(job, lifts) else fail Bug.illegal_new_plan
+  }
+
+  best else fail NoPlan {}
 }
 
 // More `steps` give the search, and the lower limit, more time.
@@ -68,7 +88,8 @@ pub fn compare(job: Job, steps: Int) -> Comparison {
 
   old_plan = OldModule.plan(job)
   limit = lower_limit.lifts_needed(job, steps / 10)
-  plan = shorter_plan(job, old_plan, search.shortest(job, limit, steps))
+  found = search.shortest(job, limit, steps)
+  plan = shortest_of(job, [found.best, from_old_module(job, old_plan, found)])
   if not OldModule.accepts(job, plan.lifts) { fail Bug.refused_by_old_module }
   if limit > plan.lifts.size { fail Bug.limit_too_high }
   Comparison { plan, old_plan, lower_limit: limit }

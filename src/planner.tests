@@ -96,19 +96,22 @@ test "the old plan is kept if the search finds a longer one, or none" {
     Lift { plate, from: :stack(0), to: :stack(1) },
     Lift { plate, from: :stack(1), to: :cutter },
   ]
-  expect shorter_plan(job, old_plan, detour).lifts == lifts_of(old_plan)
-  expect shorter_plan(job, old_plan, none).lifts == lifts_of(old_plan)
+  found = search.Found { best: each(some(detour), none), first_count: none }
+  proposals = [found.best, from_old_module(job, old_plan, found)]
+  expect shortest_of(job, proposals).lifts == lifts_of(old_plan)
 }
 
 test "a plate still goes straight to the cutter if the old plan is kept" {
   job = lettered_job("B", "(A)AB")
-  expect in_letters(shorter_plan(job, OldModule.plan(job), none).lifts) == "A:t0>cut B:0>cut"
+  proposal =
+    from_old_module(job, OldModule.plan(job), search.Found { best: none, first_count: none })
+  expect in_letters(shortest_of(job, [proposal]).lifts) == "A:t0>cut B:0>cut"
 }
 
 test "a mistake by either planner, or a refusal by the old check, gives no plan" {
   job = lettered_job("AB|", "A")
   from_beneath: List<Lift> = [Lift { plate: job.cuts[0], from: :stack(0), to: :cutter }]
-  expect shorter_plan(job, :stuck(:cut(0)), from_beneath) fails Bug.illegal_new_plan
+  expect shortest_of(job, [from_beneath]) fails Bug.illegal_new_plan
 
   OldModule.plan.answer_next(:finished(from_beneath))
   expect compare(job, steps) fails Bug.illegal_old_plan

@@ -24,6 +24,7 @@ type Search {
   lower_limit: Int,
   steps_left: Int,
   best: List<Lift>? = none,
+  first_count: Int? = none,
 }
 
 fn Search.is_over(self) -> Bool {
@@ -89,19 +90,32 @@ fn Search.pass(edit self, start: Dig, width: Size) -> Bool {
   is_complete
 }
 
-// Returns the shortest plan that it finds in about `steps`, and stops early at `lower_limit` lifts.
-// The steps only say when to stop, so more of them never give a worse plan.
-pub fn shortest(job: Job, lower_limit: Int, steps: Int) -> List<Lift>? {
-  plate_count = job.stacks.sum(stack => stack.size) + job.delivery_count()
-  var search = Search { job, plate_count, lower_limit, steps_left: steps }, rng = random.new(0)
-  reserving_steps = min(100 * job.cuts.size * plate_count, max_reserving_steps)
-  var width = 1
+// Makes ever wider passes.
+fn Search.run(edit self) {
+  reserving_steps = min(100 * @job.cuts.size * @plate_count, max_reserving_steps)
+  var width = 1, rng = random.new(0)
   loop {
     // Equally good reservations can lead to very different plans, so each pass draws its own.
-    start = Dig.new(job, try reservations.choose(job, width * reserving_steps, edit rng))
-    search.steps_left -= width * reserving_steps
-    _ = search.judge(start)
-    if search.pass(start, width) or search.is_over() or width == max_width { return search.best }
+    dues = reservations.choose(@job, width * reserving_steps, edit rng) else return
+    start = Dig.new(@job, dues)
+    @steps_left -= width * reserving_steps
+    _ = @judge(start)
+    if width == 1 { @first_count = @best?.size }
+    if @pass(start, width) or @is_over() or width == max_width { return }
     width *= 2
   }
+}
+
+pub data Found {
+  best: List<Lift>?,
+  first_count: Int?,  // the lifts in the rule of thumb's first plan, which no effort changes
+}
+
+// Returns the shortest plan that it finds in about `steps`, and stops early at `lower_limit` lifts.
+// The steps only say when to stop, so more of them never give a worse plan.
+pub fn shortest(job: Job, lower_limit: Int, steps: Int) -> Found {
+  plate_count = job.stacks.sum(stack => stack.size) + job.delivery_count()
+  var search = Search { job, plate_count, lower_limit, steps_left: steps }
+  search.run()
+  Found { best: search.best, first_count: search.first_count }
 }

@@ -4,7 +4,7 @@ import ./samples { in_letters, jumbled_job, lettered_job, tiny_job, with_and_wit
 import ./yard { Plate }
 
 fn lifts_for(job: Job, steps: Int = 1_000_000) -> Text {
-  in_letters(shortest(job, lower_limit: 0, steps) else return "none")
+  in_letters(shortest(job, lower_limit: 0, steps).best else return "none")
 }
 
 expect lifts_for(lettered_job("AB|C", "")) == ""
@@ -43,7 +43,7 @@ test "it doesn't mistake a layout for one that it saw before a truck was unloade
 
 test "in a tiny yard it finds a shortest plan, whenever there's one" (seed: u32) {
   for job in with_and_without_trucks(tiny_job(seed), seed) {
-    found = shortest(job, lower_limit: 0, 20_000_000)
+    found = shortest(job, lower_limit: 0, 20_000_000).best
     expect found?.size == fewest_lifts(job)
     if found is some(lifts) { expect Plan.checked(job, lifts) is not none }
   }
@@ -99,7 +99,7 @@ test "no plate makes a stop that the plan could do without" (seed: u32) {
 
 fn expect_no_needless_stop(job: Job) {
   for few_steps in [0, 200_000] {
-    lifts = shortest(job, lower_limit: 0, few_steps) else continue
+    lifts = shortest(job, lower_limit: 0, few_steps).best else continue
     plan = with_plates_told_apart(Plan.checked(job, lifts) else panic("the plan breaks a rule"))
     for step in 0..plan.lifts.size {
       for shorter in without_stop(plan.lifts, step) {
@@ -112,7 +112,7 @@ fn expect_no_needless_stop(job: Job) {
 test "more steps never give a longer plan, or lose one" (seed: u32) {
   for job in with_and_without_trucks(jumbled_job(seed), seed) {
     counts = [0, 30_000, 100_000, 300_000, 1_000_000].map(steps => {
-      shortest(job, lower_limit: 0, steps)?.size else Int.max_value()
+      shortest(job, lower_limit: 0, steps).best?.size else Int.max_value()
     })
 
     expect counts.reversed().is_sorted()
