@@ -6,7 +6,7 @@ import ./yard { Job, Lift, Plate }
 // Returns how many plates lie on the highest one like `wanted`.
 fn depth_of(wanted: Plate, stack: [Plate]) -> Int? { stack.reversed().find(wanted) }
 
-fn has_room(job: Job, plate: Plate, stack: [Plate]) -> Bool {
+pub fn has_room(job: Job, plate: Plate, stack: [Plate]) -> Bool {
   stack.sum(below => below.thickness) + plate.thickness <= job.limits.height
     and stack.all(
       below => max(plate.length - below.length, plate.width - below.width) <= job.limits.overhang

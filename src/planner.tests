@@ -1,9 +1,10 @@
 import ./exhaustive { fewest_lifts }
 import ./job_file
 import ./samples {
-  cramped_week, in_letters, lettered_job, mixed_job, shop_job, tiny_job, trucked,
+  cramped_week, in_letters, lettered_job, mixed_job, shop_job, sorted_week, tiny_job, trucked,
   with_and_without_trucks,
 }
+import ./sorted_model { modeled_like_with_like }
 import ./yard { Truck }
 
 const steps = 20_000_000
@@ -239,5 +240,13 @@ test "more effort never lengthens the printed plan, or loses it" (seed: u32) {
     job = cramped_week(seed +% u32(week))
     counts = [0, 30_000, 100_000, 300_000, 1_000_000].map(few => printed_count(job, few))
     expect counts.reversed().is_sorted()
+  }
+}
+
+test "if keeping like with like finishes a job, the printed plan is no longer" (seed: u32) {
+  for job in [sorted_week(seed), cramped_week(seed)] {
+    lifts = modeled_like_with_like(job) else continue
+    expect Plan.checked(job, lifts) is not none
+    for few_steps in [0, 100_000] { expect printed_count(job, few_steps) <= lifts.size }
   }
 }

@@ -210,6 +210,33 @@ pub fn cramped_week(seed: u32) -> Job {
   with_week(Limits { height: rng.between(120, 250), overhang: 500 }, stacks, kinds, edit rng)
 }
 
+// Makes a week in a yard with up to two stacks for each kind of plate, and perhaps an empty place.
+// A stack may be full, or have another kind at its foot, so keeping like with like can be stuck.
+pub fn sorted_week(seed: u32) -> Job {
+  var rng = random.new(seed), stacks = List.filled(rng.between(0, 2), List<Plate>())
+  kinds = stock_plates(rng.between(2, 6), edit rng)
+  for plate in kinds {
+    for _ in 0..rng.between(1, 2) {
+      var stack = List.filled(rng.between(1, 4), plate)
+      if rng.below(10) == 0 { stack.insert(0, kinds[rng.below(kinds.size)]) }
+      stacks.push(stack)
+    }
+  }
+
+  rng.shuffle(edit stacks)
+  with_week(Limits { height: rng.between(120, 300), overhang: 500 }, stacks, kinds, edit rng)
+}
+
+// Returns whether the next cut needs this plate of a truck, and would leave no other waiting.
+pub fn may_go_straight(job: Job, number: Size, level: Size) -> Bool {
+  truck = job.trucks[number]
+  level == 0
+    and job.cuts.get(truck.cuts_before) == truck.load[0]
+    and job.trucks[number + 1..].all(
+      later => later.load.is_empty() or later.cuts_before > truck.cuts_before
+    )
+}
+
 // Draws one of the stacks that can take the plate.
 fn stack_for(plate: Plate, stacks: [List<Plate>], limits: Limits, edit rng: random.Rng) -> Size? {
   places = List.filled_by(stacks.size, at => Size(at))
