@@ -1,4 +1,6 @@
-// Runs the old module and the search, checks what they propose, and keeps the shorter plan.
+// Runs the old module, the search and keeping like with like, checks what they propose, and keeps
+// the shortest plan.
+import ./like_with_like
 import ./lower_limit
 import ./old_module { OldModule, OldPlan }
 import ./plan { Plan, is_legal, no_plan_beats }
@@ -86,10 +88,19 @@ pub fn compare(job: Job, steps: Int) -> Comparison {
   // It never gives up on a job that the old module can finish.
   claim if fails NoPlan { OldModule.plan(job: job) returned :stuck(_) }
 
+  // It does at least as well as keeping like with like.
+  claim if like_with_like.lifts_for(job) is some(lifts) {
+    not (fails NoPlan) and if succeeds { result.plan.lifts.size <= lifts.size }
+  }
+
   old_plan = OldModule.plan(job)
   limit = lower_limit.lifts_needed(job, steps / 10)
   found = search.shortest(job, limit, steps)
-  plan = shortest_of(job, [found.best, from_old_module(job, old_plan, found)])
+  plan = shortest_of(job, [
+    found.best,
+    from_old_module(job, old_plan, found),
+    like_with_like.lifts_for(job),
+  ])
   if not OldModule.accepts(job, plan.lifts) { fail Bug.refused_by_old_module }
   if limit > plan.lifts.size { fail Bug.limit_too_high }
   Comparison { plan, old_plan, lower_limit: limit }
