@@ -1,8 +1,9 @@
 import ./exhaustive { fewest_lifts }
 import ./job_file
+import ./old_model { modeled_plan }
 import ./samples {
   cramped_week, in_letters, lettered_job, mixed_job, shop_job, sorted_week, tiny_job, trucked,
-  with_and_without_trucks,
+  with_and_without_trucks, with_oversize,
 }
 import ./sorted_model { modeled_like_with_like }
 import ./yard { Truck }
@@ -246,6 +247,16 @@ test "more effort never lengthens the printed plan, or loses it" (seed: u32) {
 test "if keeping like with like finishes a job, the printed plan is no longer" (seed: u32) {
   for job in [sorted_week(seed), cramped_week(seed)] {
     lifts = modeled_like_with_like(job) else continue
+    expect Plan.checked(job, lifts) is not none
+    for few_steps in [0, 100_000] { expect printed_count(job, few_steps) <= lifts.size }
+  }
+}
+
+test "if the old module's way finishes with straight lifts, the printed plan is no longer" (
+  seed: u32,
+) {
+  for job in [cramped_week(seed), with_oversize(cramped_week(seed), seed)] {
+    :finished(lifts) = modeled_plan(job, has_straight_lifts: true) else continue
     expect Plan.checked(job, lifts) is not none
     for few_steps in [0, 100_000] { expect printed_count(job, few_steps) <= lifts.size }
   }

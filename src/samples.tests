@@ -237,6 +237,20 @@ pub fn may_go_straight(job: Job, number: Size, level: Size) -> Bool {
     )
 }
 
+// Makes about half of the plates that could go straight to the cutter too large to lie on another.
+pub fn with_oversize(job: Job, seed: u32) -> Job {
+  var rng = random.new(seed ^ 3), cuts = copy job.cuts, trucks = List<Truck>()
+  shell = Plate { kind: job.kind_count(), length: 14_000, width: 3200, thickness: 40 }
+  for number, truck in job.trucks {
+    trucks.push(truck)
+    if truck.load.size > 0 and may_go_straight(job, number, 0) and rng.below(2) == 0 {
+      (trucks[number].load[0], cuts[truck.cuts_before]) = (shell, shell)
+    }
+  }
+
+  Job { ..job, cuts, trucks }
+}
+
 // Draws one of the stacks that can take the plate.
 fn stack_for(plate: Plate, stacks: [List<Plate>], limits: Limits, edit rng: random.Rng) -> Size? {
   places = List.filled_by(stacks.size, at => Size(at))
