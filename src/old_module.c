@@ -31,49 +31,67 @@ static Plate plate_of(const struct crane_plate *plate) {
   return (Plate){plate->kind, plate->length, plate->width, plate->thickness};
 }
 
+static Destination destination_of(int64_t to) {
+  return to == CRANE_CUTTER ? (Destination){.kind = Destination_cutter}
+                            : (Destination){.kind = Destination_stack, .stack = to};
+}
+
 static void record_lift(void *context, const struct crane_plate *plate, int64_t from, int64_t to) {
   LiftList *lifts = context;
   Lift lift = {.plate = plate_of(plate), .from = {.kind = Origin_stack, .stack = from}};
-  lift.to = to == CRANE_CUTTER ? (Destination){.kind = Destination_cutter}
-                               : (Destination){.kind = Destination_stack, .stack = to};
+  lift.to = destination_of(to);
   stet_push(lifts, lift);
 }
 
-// Sets each plate on the first stack that can take it. Returns false if there's none.
-static bool unload(struct crane_yard *yard, int64_t stack_count, int64_t truck, LiftList *lifts) {
+static void move_off_truck(struct crane_yard *yard, int64_t stack_count, int64_t truck, int64_t to,
+                           LiftList *lifts) {
+  Lift lift = {.plate = plate_of(yard->tops[stack_count + truck]),
+               .from = {.kind = Origin_truck, .truck = truck},
+               .to = destination_of(to)};
+  stet_push(lifts, lift);
+  crane_move(yard, stack_count + truck, to);
+}
+
+// Sets each plate on the first stack that can take it. Returns false if there's none, except that
+// a plate on the bed that may go straight to the cutter is just left there.
+static bool unload(struct crane_yard *yard, int64_t stack_count, int64_t truck,
+                   bool may_go_straight, LiftList *lifts) {
   int64_t from = stack_count + truck;
   while (yard->tops[from]) {
     const struct crane_plate *plate = yard->tops[from];
     int64_t to = 0;
     while (to < stack_count && !crane_check(yard, plate->kind, from, to)) to++;
-    if (to == stack_count) return false;
-
-    Lift lift = {.plate = plate_of(plate),
-                 .from = {.kind = Origin_truck, .truck = truck},
-                 .to = {.kind = Destination_stack, .stack = to}};
-    stet_push(lifts, lift);
-    crane_move(yard, from, to);
+    if (to == stack_count) return may_go_straight && !plate->below;
+    move_off_truck(yard, stack_count, truck, to, lifts);
   }
   return true;
 }
 
-static OldPlan old_module_plan(Job job) {
+static OldPlan old_module_plan_with_straight_lifts(Job job, IntOrNoneList straight_trucks) {
   struct crane_yard yard = yard_of(job), without_trucks = yard;
   without_trucks.stack_count = job.stacks.size;
   LiftList lifts = {0};
   size_t truck = 0;
   for (size_t cut = 0;; cut++) {
+    bool has_straight = cut < straight_trucks.size && straight_trucks.data[cut].is_some;
+    int64_t straight = has_straight ? straight_trucks.data[cut].value : -1;
     for (; truck < job.trucks.size && (size_t)job.trucks.data[truck].cuts_before <= cut; truck++) {
-      if (!unload(&yard, job.stacks.size, truck, &lifts)) {
+      if (!unload(&yard, job.stacks.size, truck, (int64_t)truck == straight, &lifts)) {
         return (OldPlan){.kind = OldPlan_stuck, .stuck = {.kind = Task_truck, .truck = truck}};
       }
     }
 
     if (cut == job.cuts.size) return (OldPlan){.kind = OldPlan_finished, .finished = lifts};
-    if (!crane_dig(&without_trucks, job.cuts.data[cut].kind_, record_lift, &lifts)) {
+    if (has_straight && yard.tops[job.stacks.size + straight]) {
+      move_off_truck(&yard, job.stacks.size, straight, CRANE_CUTTER, &lifts);
+    } else if (!crane_dig(&without_trucks, job.cuts.data[cut].kind_, record_lift, &lifts)) {
       return (OldPlan){.kind = OldPlan_stuck, .stuck = {.kind = Task_cut, .cut = cut}};
     }
   }
+}
+
+static OldPlan old_module_plan(Job job) {
+  return old_module_plan_with_straight_lifts(job, (IntOrNoneList){0});
 }
 
 static bool old_module_accepts(Job job, LiftList lifts) {

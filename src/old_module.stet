@@ -12,6 +12,10 @@ pub port OldModule {
   // A delivered plate goes on the first stack that can take it.
   plan(job: Job) readonly -> OldPlan
 
+  // Does the same, but a delivered plate that no stack can take goes straight to the cutter, if
+  // it's on the bed of the truck that `straight_trucks` has for the next cut.
+  plan_with_straight_lifts(job: Job, straight_trucks: [Size?]) readonly -> OldPlan
+
   // Returns whether each lift takes a top plate and keeps within the limits. The old module's check
   // knows nothing of the cutting list, or of when a truck comes.
   accepts(job: Job, lifts: [Lift]) readonly -> Bool

@@ -3,11 +3,14 @@ import random
 import ./old_model { modeled_plan }
 import ./plan { Plan }
 import ./samples {
-  crowded_job, in_letters, lettered_job, shop_job, tiny_job, trucked, with_and_without_trucks,
+  cramped_week, crowded_job, in_letters, lettered_job, shop_job, tiny_job, trucked,
+  with_and_without_trucks, with_oversize,
 }
 
-fn old_plan(job: Job) -> Text {
-  match OldModule.plan(job) {
+fn old_plan(job: Job) -> Text { shown(OldModule.plan(job)) }
+
+fn shown(planned: OldPlan) -> Text {
+  match planned {
     :finished(lifts) => in_letters(lifts)
     :stuck(:cut(cuts_made)) => "stuck after {cuts_made}"
     :stuck(:truck(at)) => "stuck at truck {at}"
@@ -115,5 +118,23 @@ test "its check agrees with the proved one after any run of legal lifts" (seed: 
     plan = Plan.checked(job, tried)
     expect OldModule.accepts(job, tried) == (plan is not none)
     if plan is some(legal) { (stacks, lifts) = (legal.final_stacks, legal.lifts) }
+  }
+}
+
+fn with_straight_lifts(job: Job) -> OldPlan {
+  OldModule.plan_with_straight_lifts(job, job.straight_trucks())
+}
+
+test "with straight lifts, a plate only goes straight if no stack can take it, and it may" {
+  expect shown(with_straight_lifts(lettered_job("a", "(Bc)()Bc"))) == "c:t0>0 B:t0>cut c:0>cut"
+  expect shown(with_straight_lifts(lettered_job("A", "(B)B"))) == "B:t0>0 B:0>cut"
+  expect shown(with_straight_lifts(lettered_job("a", each("(BB)BB", "(B)(B)BB", "(B)aB", "(B)"))))
+    == "stuck at truck 0"
+}
+
+test "with straight lifts, it makes the same moves as the model too" (seed: u32) {
+  oversize = with_oversize(cramped_week(seed), seed)
+  for job in with_and_without_trucks(tiny_job(seed), seed) + [oversize] {
+    expect with_straight_lifts(job) == modeled_plan(job, has_straight_lifts: true)
   }
 }

@@ -88,17 +88,35 @@ pub fn compare(job: Job, steps: Int) -> Comparison {
   // It never gives up on a job that the old module can finish.
   claim if fails NoPlan { OldModule.plan(job: job) returned :stuck(_) }
 
+  // If a truck stops the old module, it does at least as well as that would with straight lifts.
+  claim after OldModule.plan(_) returned :stuck(:truck(_)) {
+    straight_cuts(job, 0) == 0
+      or OldModule.plan_with_straight_lifts(job, job.straight_trucks()) returned _
+  }
+
+  claim every OldModule.plan_with_straight_lifts(_, _) returned way {
+    if way is :finished(lifts) {
+      not (fails NoPlan) and if succeeds { result.plan.lifts.size <= lifts.size }
+    }
+  }
+
   // It does at least as well as keeping like with like.
   claim if like_with_like.lifts_for(job) is some(lifts) {
     not (fails NoPlan) and if succeeds { result.plan.lifts.size <= lifts.size }
   }
 
   old_plan = OldModule.plan(job)
+  old_way = if old_plan is :stuck(:truck(_)) and job.straight_count() > 0 {
+    OldModule.plan_with_straight_lifts(job, job.straight_trucks())
+  } else {
+    old_plan
+  }
+
   limit = lower_limit.lifts_needed(job, steps / 10)
   found = search.shortest(job, limit, steps)
   plan = shortest_of(job, [
     found.best,
-    from_old_module(job, old_plan, found),
+    from_old_module(job, old_way, found),
     like_with_like.lifts_for(job),
   ])
   if not OldModule.accepts(job, plan.lifts) { fail Bug.refused_by_old_module }
