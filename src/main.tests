@@ -768,3 +768,64 @@ test "an oversize plate goes straight once the one on it is stacked" with scenar
     """
   expect_result(job, CommandResult { stdout })
 }
+
+const week_with_full_stack = """
+  height: 250
+  overhang: 500
+  plate A: 10000 x 2500 x 20
+  plate B: 6000 x 2500 x 12
+  plate C: 8000 x 2000 x 6
+  plate D: 3000 x 1500 x 12
+  plate E: 6000 x 2500 x 10
+  plate F: 2500 x 1250 x 12
+  plate tab: 2000 x 1000 x 50
+  stack west: tab tab tab tab tab
+  stack s0:
+  stack s1: D
+  stack s2: C B
+  truck t1: D E E E C C
+  truck t2: B F E D F
+  cut: D
+  truck t3: F F D D D D B B C C A
+  cut: E C
+  truck t4: A E E
+  cut: E A
+  truck mill: tab
+  cut: tab
+  """
+
+test "a plate isn't stacked while one like it is cut from a full stack" with scenarios {
+  with_tool(() => {
+    report = run_command(each("--effort 1", ""), input: week_with_full_stack).stdout
+    expect new_count(report) <= 33 and report.contains("tab  mill  -> cutter\n")
+  })
+}
+
+test "a plate goes straight, and the full stack of those like it stays as it is" with scenarios {
+  job = """
+    height: 100
+    overhang: 500
+    plate hull: 6000 x 2000 x 20
+    plate tab: 2000 x 1000 x 50
+    stack west: tab tab
+    stack east: hull
+    truck mill: tab
+    cut: tab hull
+    """
+  stdout = """
+    Lifts
+    1  tab   mill  -> cutter
+    2  hull  east  -> cutter
+
+    Final stacks, from the ground up
+    stack west: tab tab
+    stack east:
+
+    Number of lifts
+    old module:  4
+    new plan:    2, the fewest possible
+    lower limit: 2
+
+    """
+  expect_result(job, CommandResult { stdout })
+}
