@@ -1,5 +1,6 @@
 // A slow model, written from the spec, that shares no code with the planners.
-import ./yard { Job, Plate }
+import ./plan { Plan }
+import ./yard { Job, Lift, Plate }
 
 data State { stacks: List<List<Plate>>, loads: List<List<Plate>>, cuts_made: Int }
 
@@ -75,4 +76,23 @@ pub fn fewest_lifts(job: Job) -> Int? {
   }
 
   none
+}
+
+// Returns whether one straight lift, at any step, could replace two lifts of this legal plan.
+pub fn has_replaceable_pair(job: Job, lifts: [Lift]) -> Bool {
+  for stacked, unloading in lifts {
+    if unloading.from is not :truck(_) or unloading.to is :cutter { continue }
+    straight = Lift { ..unloading, to: :cutter }
+    for taken, cut in lifts {
+      if cut.to is not :cutter or cut.plate != unloading.plate { continue }
+      (first, second) = (min(stacked, taken), max(stacked, taken))
+      others = lifts[..first] + lifts[first + 1..second] + lifts[second + 1..]
+      for step in 0..=others.size {
+        tried = others[..step] + [straight] + others[step..]
+        if Plan.checked(job, tried) is not none { return true }
+      }
+    }
+  }
+
+  false
 }

@@ -1,4 +1,4 @@
-import ./exhaustive { fewest_lifts }
+import ./exhaustive { fewest_lifts, has_replaceable_pair }
 import ./job_file
 import ./old_model { modeled_plan }
 import ./samples {
@@ -259,5 +259,18 @@ test "if the old module's way finishes with straight lifts, the printed plan is 
     :finished(lifts) = modeled_plan(job, has_straight_lifts: true) else continue
     expect Plan.checked(job, lifts) is not none
     for few_steps in [0, 100_000] { expect printed_count(job, few_steps) <= lifts.size }
+  }
+}
+
+// Such a pair is rare, so this draws several weeks for each seed.
+test "no printed plan has two lifts that one straight lift could replace" (seed: u32) {
+  for week in 0..10 {
+    week_seed = (seed *% 10) +% u32(week)
+    for job in [cramped_week(week_seed), sorted_week(week_seed)] {
+      for few_steps in [0, 100_000] {
+        comparison = compare(job, few_steps) catch NoPlan(_) { continue }
+        expect not has_replaceable_pair(job, comparison.plan.lifts)
+      }
+    }
   }
 }
