@@ -1,6 +1,7 @@
 // Jobs for the tests of several modules.
 import random
-import ./yard { Job, Lift, Limits, Plate, Truck }
+import ./plan { Plan }
+import ./yard { Job, Lift, Limits, Origin, Plate, Truck }
 
 const letters = "AaBbCcDdEeFfGgHh"
 
@@ -31,6 +32,37 @@ fn lettered_plates(names: Str) -> List<Plate> {
     side = if letter is 'A'..='H' { 2000 } else { 1000 }
     Plate { kind, length: side, width: side, thickness: 1000 }
   })
+}
+
+// Makes a legal plan from pairs of stacks, as in "01 1c", where c is the cutter and t the first
+// truck that isn't empty.
+pub fn lettered_plan(job: Job, moves: Str) -> List<Lift> {
+  var yard = copy job.stacks, lifts = List<Lift>()
+  var loads = job.trucks.map(truck => truck.load)
+  for move in moves.words() {
+    from: Origin = if move[0] == 't' {
+      :truck(loads.find_where(load => not load.is_empty()) else panic("every truck is empty"))
+    } else {
+      :stack(move[0] - '0')
+    }
+
+    top = match from {
+      :stack(at) => yard[at].pop()
+      :truck(at) => loads[at].pop()
+    }
+
+    plate = top else panic("{move} has no plate to lift")
+    lifts.push(Lift {
+      plate,
+      from,
+      to: if move[1] == 'c' { :cutter } else { :stack(move[1] - '0') },
+    })
+
+    if move[1] != 'c' { yard[move[1] - '0'].push(plate) }
+  }
+
+  expect Plan.checked(job, lifts) is not none
+  lifts
 }
 
 // Writes a lettered job's lifts as in "B:0>1 A:0>cut", or "C:t0>1" for one from the first truck.

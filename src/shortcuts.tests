@@ -1,28 +1,11 @@
 import random
 import ./plan { Plan }
-import ./samples { in_letters, jumbled_job, lettered_job }
-import ./yard { Origin, Truck }
+import ./samples { in_letters, jumbled_job, lettered_job, lettered_plan }
+import ./yard { Truck }
 
-// `moves` are pairs of stacks, as in "01 1c", where c is the cutter and t the first truck.
 fn without_stops(stacks: Str, cuts: Str, moves: Str, height: Int = 9) -> Text {
   job = lettered_job(stacks, cuts, height)
-  var yard = copy job.stacks, lifts = List<Lift>()
-  var loads = job.trucks.map(truck => truck.load)
-  for move in moves.words() {
-    from: Origin = if move[0] == 't' { :truck(0) } else { :stack(move[0] - '0') }
-    top = if from is :stack(at) { yard[at].pop() } else { loads[0].pop() }
-    plate = top else panic("{move} has no plate to lift")
-    lifts.push(Lift {
-      plate,
-      from,
-      to: if move[1] == 'c' { :cutter } else { :stack(move[1] - '0') },
-    })
-
-    if move[1] != 'c' { yard[move[1] - '0'].push(plate) }
-  }
-
-  expect Plan.checked(job, lifts) is not none
-  in_letters(shortened(job, lifts))
+  in_letters(shortened(job, lettered_plan(job, moves)))
 }
 
 test "a plate stays where it is if nothing needs it to move" {
