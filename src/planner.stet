@@ -6,6 +6,7 @@ import ./old_module { OldModule, OldPlan }
 import ./plan { Plan, is_legal, no_plan_beats }
 import ./search
 import ./shortcuts
+import ./straight_lifts
 import ./yard { Job, Lift, straight_cuts }
 
 pub type Comparison {
@@ -55,7 +56,7 @@ fn from_old_module(job: Job, old_plan: OldPlan, found: search.Found) -> List<Lif
   if is_beaten or job.straight_count() == 0 { return lifts }
 
   // The old module stacks every delivered plate, even one that it then picks straight up to cut.
-  shortcuts.shortened(job, lifts)
+  straight_lifts.straightened(job, shortcuts.shortened(job, lifts))
 }
 
 // Of equally short plans, this keeps the first.

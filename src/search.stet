@@ -7,6 +7,7 @@ import random
 import ./dig { Choice, Dig }
 import ./reservations
 import ./shortcuts
+import ./straight_lifts
 import ./yard { Job, Lift }
 
 const max_width = 32_768                // A pass holds this many copies of the yard at once.
@@ -23,6 +24,7 @@ type Search {
   plate_count: Int,
   lower_limit: Int,
   steps_left: Int,
+  count_to_beat: Int? = none,  // the fewest lifts so far, before any plan was straightened
   best: List<Lift>? = none,
   first_count: Int? = none,
 }
@@ -32,8 +34,17 @@ fn Search.is_over(self) -> Bool {
 }
 
 fn Search.could_improve(self, dig: Dig) -> Bool {
-  best = @best else return true
-  dig.lifts.size + dig.work_left() < best.size
+  count = @count_to_beat else return true
+  dig.lifts.size + dig.work_left() < count
+}
+
+// A longer plan may gain more from straightening than a shorter one, so each is straightened as
+// it's found, and not just the last.
+fn Search.keep(edit self, lifts: [Lift]) {
+  shortened = shortcuts.shortened(@job, lifts)
+  @count_to_beat = shortened.size
+  straightened = straight_lifts.straightened(@job, shortened)
+  if @best is not some(best) or straightened.size < best.size { @best = straightened }
 }
 
 // Finishes the dig by the rule of thumb, and keeps the plan if it's the best so far.
@@ -42,7 +53,7 @@ fn Search.judge(edit self, take dig: Dig) -> Outcome {
   dig.finish()
   @steps_left -= (dig.lifts.size - earlier_lifts) * (2 * @job.stacks.size + 20)
   if dig.work_left() == 0 and @could_improve(dig) {
-    @best = shortcuts.shortened(@job, dig.lifts)
+    @keep(dig.lifts)
     @steps_left -= 200 * dig.lifts.size
   }
 
@@ -100,7 +111,7 @@ fn Search.run(edit self) {
     start = Dig.new(@job, dues)
     @steps_left -= width * reserving_steps
     _ = @judge(start)
-    if width == 1 { @first_count = @best?.size }
+    if width == 1 { @first_count = @count_to_beat }
     if @pass(start, width) or @is_over() or width == max_width { return }
     width *= 2
   }
