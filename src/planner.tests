@@ -3,7 +3,7 @@ import ./job_file
 import ./old_model { modeled_plan }
 import ./samples {
   cramped_week, in_letters, lettered_job, mixed_job, shop_job, sorted_week, tiny_job, trucked,
-  with_and_without_trucks, with_oversize,
+  week_for_stacking, with_and_without_trucks, with_oversize,
 }
 import ./sorted_model { modeled_like_with_like }
 import ./yard { Truck }
@@ -273,4 +273,9 @@ test "no printed plan has two lifts that one straight lift could replace" (seed:
       }
     }
   }
+}
+
+test "a week that has a plan with every delivered plate stacked doesn't lose it" {
+  job = job_file.parse(week_for_stacking).job
+  expect printed_count(job, each(1, 10) * 100_000_000) <= 55
 }
