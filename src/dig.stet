@@ -1,6 +1,6 @@
 // A job that's partly done, and a rule of thumb that finishes it quickly.
 import ./reservations { Due, Place, never_due }
-import ./yard { Destination, Job, Lift, Limits, Plate }
+import ./yard { Destination, Job, Lift, Limits, Plate, Unloading }
 
 // Sums up a stack, so that trying a plate on it doesn't need a look at each plate beneath.
 data Surface { headroom: Int, max_length: Int, max_width: Int, soonest: Due }
@@ -47,8 +47,8 @@ pub type Dig {
   left_to_stack: Int,  // the plates on trucks that can't go straight to the cutter
 }
 
-pub fn Dig.new(job: Job, dues: [List<Due>]) -> Dig {
-  straight = job.straight_trucks()
+pub fn Dig.new(job: Job, dues: [List<Due>], unloading: Unloading = :may_go_straight) -> Dig {
+  straight = unloading.straight_trucks(job)
   var deliveries = List<Delivery>()
   for at, truck in job.trucks {
     for level, plate in reverse truck.load {

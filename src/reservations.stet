@@ -3,9 +3,9 @@
 // A plate obstructs if one beneath it is due sooner, and each obstruction costs at least one lift.
 // So this looks for the choice with the fewest obstructions, by simulated annealing. A delivered
 // plate has no stack yet. It counts as an obstruction if no cut takes it, since it then stays on
-// top of something. One that could go straight to the cutter is always reserved for that cut.
+// top of something. One that may go straight to the cutter is always reserved for that cut.
 import random
-import ./yard { Job }
+import ./yard { Job, Unloading }
 
 // The position in the cutting list that a plate is reserved for, or `never_due`.
 pub type Due = Int
@@ -61,10 +61,9 @@ fn least_buried(job: Job, heights: [Int], kind: Size) -> Place? {
 // Takes the cuts in turn, and gives each a plate that could go straight from its truck, or else one
 // that's on top, or else one that has already been set aside or delivered, or else the least
 // buried. Returns none if there are too few.
-fn first_guess(job: Job, kind_count: Size) -> List<Place>? {
+fn first_guess(job: Job, kind_count: Size, straight: [Size?]) -> List<Place>? {
   var heights = job.stacks.map(stack => stack.size), places = List<Place>()
   var set_aside = List.filled(kind_count, List<Place>()), next_truck = 0
-  straight = job.straight_trucks()
   for cut, wanted in job.cuts {
     while job.trucks.get(next_truck) is some(truck) and truck.cuts_before <= cut {
       for level, plate in reverse truck.load {
@@ -98,11 +97,11 @@ fn first_guess(job: Job, kind_count: Size) -> List<Place>? {
   places
 }
 
-fn Reservations.new(job: Job) -> Reservations? {
+fn Reservations.new(job: Job, straight: [Size?]) -> Reservations? {
   var copies = List.filled(job.kind_count(), List<Place>())
   piles = job.stacks + job.trucks.map(truck => truck.load)
   var has_straight_plate = List.filled(piles.size, false)
-  for truck in job.straight_trucks() {
+  for truck in straight {
     if truck is some(at) { has_straight_plate[job.stacks.size + at] = true }
   }
 
@@ -122,7 +121,7 @@ fn Reservations.new(job: Job) -> Reservations? {
     })
   }
 
-  places = try first_guess(job, copies.size)
+  places = try first_guess(job, copies.size, straight)
   var dues = piles.map(pile => List.filled(pile.size, never_due))
   for cut, place in places { dues[place.stack][place.level] = cut }
   Reservations { dues, places, copies }
@@ -160,8 +159,7 @@ fn Reservations.obstructions_around(self, job: Job, first: Place, second: Place)
   count + @obstructions_near(job, second)
 }
 
-fn Reservations.anneal(edit self, job: Job, steps: Int, edit rng: random.Rng) {
-  straight = job.straight_trucks()
+fn Reservations.anneal(edit self, job: Job, straight: [Size?], steps: Int, edit rng: random.Rng) {
   open_cuts = List
     .filled_by(job.cuts.size, cut => cut)
     .filter(cut => straight[cut] is none and @copies[job.cuts[cut].kind].size > 1)
@@ -186,8 +184,14 @@ fn Reservations.anneal(edit self, job: Job, steps: Int, edit rng: random.Rng) {
 }
 
 // Returns when each plate of each stack and truck is due, or none if there are too few plates.
-pub fn choose(job: Job, steps: Int, edit rng: random.Rng) -> List<List<Due>>? {
-  var reservations = try Reservations.new(job)
-  reservations.anneal(job, steps, edit rng)
+pub fn choose(
+  job: Job,
+  steps: Int,
+  edit rng: random.Rng,
+  unloading: Unloading = :may_go_straight,
+) -> List<List<Due>>? {
+  straight = unloading.straight_trucks(job)
+  var reservations = try Reservations.new(job, straight)
+  reservations.anneal(job, straight, steps, edit rng)
   reservations.dues
 }

@@ -8,7 +8,7 @@ import ./dig { Choice, Dig }
 import ./reservations
 import ./shortcuts
 import ./straight_lifts
-import ./yard { Job, Lift }
+import ./yard { Job, Lift, Unloading }
 
 const max_width = 32_768                // A pass holds this many copies of the yard at once.
 const max_reserving_steps = 60_000_000  // for the first pass, and twice as many for each after it
@@ -21,12 +21,18 @@ data Candidate { outcome: Outcome, parent: Size, choice: Choice }
 
 type Search {
   job: read Job,
+  unloading: Unloading,
   plate_count: Int,
   lower_limit: Int,
   steps_left: Int,
   count_to_beat: Int? = none,  // the fewest lifts so far, before any plan was straightened
   best: List<Lift>? = none,
   first_count: Int? = none,
+}
+
+fn Search.new(job: Job, unloading: Unloading, lower_limit: Int, steps: Int) -> Search {
+  plate_count = job.stacks.sum(stack => stack.size) + job.delivery_count()
+  Search { job, unloading, plate_count, lower_limit, steps_left: steps }
 }
 
 fn Search.is_over(self) -> Bool {
@@ -41,7 +47,7 @@ fn Search.could_improve(self, dig: Dig) -> Bool {
 // A longer plan may gain more from straightening than a shorter one, so each is straightened as
 // it's found, and not just the last.
 fn Search.keep(edit self, lifts: [Lift]) {
-  shortened = shortcuts.shortened(@job, lifts)
+  shortened = shortcuts.shortened(@job, lifts, @unloading)
   @count_to_beat = shortened.size
   straightened = straight_lifts.straightened(@job, shortened)
   if @best is not some(best) or straightened.size < best.size { @best = straightened }
@@ -107,8 +113,8 @@ fn Search.run(edit self) {
   var width = 1, rng = random.new(0)
   loop {
     // Equally good reservations can lead to very different plans, so each pass draws its own.
-    dues = reservations.choose(@job, width * reserving_steps, edit rng) else return
-    start = Dig.new(@job, dues)
+    dues = reservations.choose(@job, width * reserving_steps, edit rng, @unloading) else return
+    start = Dig.new(@job, dues, @unloading)
     @steps_left -= width * reserving_steps
     _ = @judge(start)
     if width == 1 { @first_count = @count_to_beat }
@@ -125,8 +131,7 @@ pub data Found {
 // Returns the shortest plan that it finds in about `steps`, and stops early at `lower_limit` lifts.
 // The steps only say when to stop, so more of them never give a worse plan.
 pub fn shortest(job: Job, lower_limit: Int, steps: Int) -> Found {
-  plate_count = job.stacks.sum(stack => stack.size) + job.delivery_count()
-  var search = Search { job, plate_count, lower_limit, steps_left: steps }
+  var search = Search.new(job, :may_go_straight, lower_limit, steps)
   search.run()
   Found { best: search.best, first_count: search.first_count }
 }

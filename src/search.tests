@@ -1,6 +1,9 @@
 import ./exhaustive { fewest_lifts }
+import ./job_file
 import ./plan { Plan }
-import ./samples { in_letters, jumbled_job, lettered_job, tiny_job, with_and_without_trucks }
+import ./samples {
+  in_letters, jumbled_job, lettered_job, tiny_job, week_for_stacking, with_and_without_trucks,
+}
 import ./yard { Plate }
 
 fn lifts_for(job: Job, steps: Int = 1_000_000) -> Text {
@@ -117,4 +120,16 @@ test "more steps never give a longer plan, or lose one" (seed: u32) {
 
     expect counts.reversed().is_sorted()
   }
+}
+
+// Returns how many lifts the search gets down to with every delivered plate stacked.
+fn stacked_count(job: Job, steps: Int) -> Int? {
+  var search = Search.new(job, :always_stacked, lower_limit: 0, steps)
+  search.run()
+  search.count_to_beat
+}
+
+test "with every plate stacked, it finds what it did before plates could go straight" {
+  expect stacked_count(lettered_job("|", "(A)A"), 1_000_000) == 2
+  expect stacked_count(job_file.parse(week_for_stacking).job, 100_000_000) == 55
 }

@@ -3,19 +3,20 @@
 // Where the rule of thumb is stuck, the search wanders until it finds a way on, and its plan has
 // every turn that it took. A plate needn't stop on a stack if it could spend that time on the stack
 // or truck that it came from, or on the stack that it goes to next. So a plate that can wait on its
-// truck until it's cut goes straight to the cutter.
-import ./yard { Job, Lift, Limits, Plate }
+// truck until it's cut goes straight to the cutter, unless every plate is to be stacked.
+import ./yard { Job, Lift, Limits, Plate, Unloading }
 
 // A plan that's being shortened, from its first step to its last.
 type Sweep {
   limits: Limits,
+  unloading: Unloading,
   lifts: List<Lift?>,        // none where a lift has been taken out
   next_lifts: List<Size?>,   // for each step, the one that next lifts the same plate
   visits: List<List<Size>>,  // for each stack, in order, the steps that may touch it
   heights: List<Int>,        // for each stack, at the step that the sweep has reached
 }
 
-fn Sweep.new(job: Job, lifts: [Lift]) -> Sweep {
+fn Sweep.new(job: Job, lifts: [Lift], unloading: Unloading) -> Sweep {
   var next_lifts = List<Size?>.filled(lifts.size, none)
   var visits = job.stacks.map(_ => List<Size>()), arrivals = job.stacks.map(_ => List<Size>())
   for step, lift in lifts {
@@ -31,7 +32,14 @@ fn Sweep.new(job: Job, lifts: [Lift]) -> Sweep {
   }
 
   heights = job.stacks.map(stack => stack.sum(plate => plate.thickness))
-  Sweep { limits: job.limits, lifts: lifts.map(lift => some(lift)), next_lifts, visits, heights }
+  Sweep {
+    limits: job.limits,
+    unloading,
+    lifts: lifts.map(lift => some(lift)),
+    next_lifts,
+    visits,
+    heights,
+  }
 }
 
 // Returns how many of the stack's visits are no later than `step`.
@@ -105,6 +113,7 @@ fn Sweep.advance(edit self, step: Size) {
 
     next = @next_lifts[step] else break
     onward = @lift_at(next)
+    if onward.to is :cutter and @unloading is :always_stacked { break }
     if lift.from is :truck(_) and @only_rearranges(step + 1, next) {
       @lifts[step] = none
       @lifts[next] = Lift { ..onward, from: lift.from }
@@ -123,13 +132,13 @@ fn Sweep.advance(edit self, step: Size) {
 }
 
 // Returns the legal plan `lifts` without its needless stops.
-pub fn shortened(job: Job, lifts: [Lift]) -> List<Lift> {
+pub fn shortened(job: Job, lifts: [Lift], unloading: Unloading = :may_go_straight) -> List<Lift> {
   claim result.size <= lifts.size
 
   // Taking out one stop can make an earlier one needless.
   var kept = copy lifts
   loop {
-    var sweep = Sweep.new(job, kept)
+    var sweep = Sweep.new(job, kept, unloading)
     for step in 0..kept.size { sweep.advance(step) }
     fewer = sweep.lifts.filter_map(lift => lift)
     if fewer.size >= kept.size { return kept }
