@@ -2,7 +2,8 @@ import ./exhaustive { fewest_lifts }
 import ./job_file
 import ./plan { Plan }
 import ./samples {
-  in_letters, jumbled_job, lettered_job, tiny_job, week_for_stacking, with_and_without_trucks,
+  cramped_week, in_letters, jumbled_job, lettered_job, tiny_job, week_for_stacking,
+  with_and_without_trucks,
 }
 import ./yard { Plate }
 
@@ -132,4 +133,13 @@ fn stacked_count(job: Job, steps: Int) -> Int? {
 test "with every plate stacked, it finds what it did before plates could go straight" {
   expect stacked_count(lettered_job("|", "(A)A"), 1_000_000) == 2
   expect stacked_count(job_file.parse(week_for_stacking).job, 100_000_000) == 55
+}
+
+test "being allowed to go straight never costs a plan or a lift" (seed: u32) {
+  for job in [cramped_week(seed)] + with_and_without_trucks(jumbled_job(seed), seed) {
+    for few_steps in [0, 100_000, 1_000_000] {
+      stacked = stacked_count(job, few_steps) else continue
+      expect shortest(job, lower_limit: 0, few_steps).best is some(lifts) and lifts.size <= stacked
+    }
+  }
 }
