@@ -101,7 +101,14 @@ pub fn compare(job: Job, steps: Int) -> Comparison {
     }
   }
 
-  // It does at least as well as keeping like with like.
+  // It does at least as well as the search, and as keeping like with like.
+  claim search.shortest(job, _, steps) returned _
+  claim every search.shortest(_, _, _) returned found {
+    if found.best is some(lifts) {
+      not (fails NoPlan) and if succeeds { result.plan.lifts.size <= lifts.size }
+    }
+  }
+
   claim if like_with_like.lifts_for(job) is some(lifts) {
     not (fails NoPlan) and if succeeds { result.plan.lifts.size <= lifts.size }
   }

@@ -35,9 +35,9 @@ fn Search.new(job: Job, unloading: Unloading, lower_limit: Int, steps: Int) -> S
   Search { job, unloading, plate_count, lower_limit, steps_left: steps }
 }
 
-fn Search.is_over(self) -> Bool {
-  @steps_left <= 0 or (@best is some(lifts) and lifts.size <= @lower_limit)
-}
+fn Search.is_at_limit(self) -> Bool { @best is some(lifts) and lifts.size <= @lower_limit }
+
+fn Search.is_over(self) -> Bool { @steps_left <= 0 or @is_at_limit() }
 
 fn Search.could_improve(self, dig: Dig) -> Bool {
   count = @count_to_beat else return true
@@ -107,18 +107,20 @@ fn Search.pass(edit self, start: Dig, width: Size) -> Bool {
   is_complete
 }
 
-// Makes ever wider passes.
-fn Search.run(edit self) {
+// Makes ever wider passes. Returns whether it has reached the lower limit, or tried everything.
+fn Search.run(edit self) -> Bool {
   reserving_steps = min(100 * @job.cuts.size * @plate_count, max_reserving_steps)
   var width = 1, rng = random.new(0)
   loop {
     // Equally good reservations can lead to very different plans, so each pass draws its own.
-    dues = reservations.choose(@job, width * reserving_steps, edit rng, @unloading) else return
+    dues = reservations.choose(@job, width * reserving_steps, edit rng, @unloading) else return true
     start = Dig.new(@job, dues, @unloading)
     @steps_left -= width * reserving_steps
     _ = @judge(start)
     if width == 1 { @first_count = @count_to_beat }
-    if @pass(start, width) or @is_over() or width == max_width { return }
+    is_complete = @pass(start, width)
+    if @is_over() { return @is_at_limit() }
+    if is_complete or width == max_width { return is_complete }
     width *= 2
   }
 }
@@ -128,10 +130,18 @@ pub data Found {
   first_count: Int?,  // the lifts in the rule of thumb's first plan, which no effort changes
 }
 
-// Returns the shortest plan that it finds in about `steps`, and stops early at `lower_limit` lifts.
-// The steps only say when to stop, so more of them never give a worse plan.
+// Returns the shortest plan that it finds in about `steps`, or twice as many if a plate could go
+// straight to the cutter, and stops early at `lower_limit` lifts. The steps only say when to stop,
+// so more of them never give a worse plan.
 pub fn shortest(job: Job, lower_limit: Int, steps: Int) -> Found {
   var search = Search.new(job, :may_go_straight, lower_limit, steps)
-  search.run()
-  Found { best: search.best, first_count: search.first_count }
+  is_settled = search.run()
+  found = Found { best: search.best, first_count: search.first_count }
+  if is_settled or job.straight_count() == 0 { return found }
+
+  // A straight lift looks best at the time, but can lead away from a plan that stacking would find.
+  var stacking = Search.new(job, :always_stacked, lower_limit, steps)
+  stacking.best = search.best
+  _ = stacking.run()
+  Found { ..found, best: stacking.best }
 }

@@ -126,7 +126,7 @@ test "more steps never give a longer plan, or lose one" (seed: u32) {
 // Returns how many lifts the search gets down to with every delivered plate stacked.
 fn stacked_count(job: Job, steps: Int) -> Int? {
   var search = Search.new(job, :always_stacked, lower_limit: 0, steps)
-  search.run()
+  _ = search.run()
   search.count_to_beat
 }
 
