@@ -28,6 +28,8 @@ type Search {
   count_to_beat: Int? = none,  // the fewest lifts so far, before any plan was straightened
   best: List<Lift>? = none,
   first_count: Int? = none,
+  // those left when it had done as well as any plan that stacks every plate
+  spare_steps: Int? = none,
 }
 
 fn Search.new(job: Job, unloading: Unloading, lower_limit: Int, steps: Int) -> Search {
@@ -51,6 +53,9 @@ fn Search.keep(edit self, lifts: [Lift]) {
   @count_to_beat = shortened.size
   straightened = straight_lifts.straightened(@job, shortened)
   if @best is not some(best) or straightened.size < best.size { @best = straightened }
+  if @spare_steps is none and straightened.size <= @job.cuts.size + @job.delivery_count() {
+    @spare_steps = max(@steps_left, 0)
+  }
 }
 
 // Finishes the dig by the rule of thumb, and keeps the plan if it's the best so far.
@@ -140,7 +145,9 @@ pub fn shortest(job: Job, lower_limit: Int, steps: Int) -> Found {
   if is_settled or job.straight_count() == 0 { return found }
 
   // A straight lift looks best at the time, but can lead away from a plan that stacking would find.
-  var stacking = Search.new(job, :always_stacked, lower_limit, steps)
+  // Once stacking can't win, this stops. It still runs that far, as it does at a lower effort,
+  // because its plans may be the shortest after they're straightened.
+  var stacking = Search.new(job, :always_stacked, lower_limit, steps - (search.spare_steps else 0))
   stacking.best = search.best
   _ = stacking.run()
   Found { ..found, best: stacking.best }
