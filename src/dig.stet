@@ -302,18 +302,31 @@ pub fn Dig.choices(self, breadth: Size) -> List<Choice> {
   choices
 }
 
-// Returns the dig after this step, or none if a stand-in can't be dug for.
-pub fn Dig.after(self, choice: Choice) -> Dig? {
-  var next = copy self
+// Takes this step. Returns false if a stand-in can't be dug for.
+pub fn Dig.follow(edit self, choice: Choice) -> Bool {
   match choice {
-    :move(move) => next.make(move)
+    :move(move) => @make(move)
     :stand_in(place) => {
-      next.trade(@reserved(), place)
-      next.make(try next.obvious_move())
+      @trade(@reserved(), place)
+      @make(@obvious_move() else return false)
     }
   }
 
-  next
+  true
+}
+
+// Goes back to the dig that this one was copied from, which is quicker than making a new copy.
+pub fn Dig.rewind(edit self, earlier: Dig) {
+  for at, stack in earlier.stacks {
+    @stacks[at].clear()
+    @stacks[at].extend(stack)
+  }
+
+  @surfaces.copy_from(earlier.surfaces)
+  @lifts.truncate(earlier.lifts.size)
+  @cuts_made = earlier.cuts_made
+  @unloaded = earlier.unloaded
+  @left_to_stack = earlier.left_to_stack
 }
 
 // Returns a hash of where the plates lie. A collision would only make the search skip a layout.

@@ -1,7 +1,7 @@
 import random
 import ./plan { Plan }
 import ./reservations
-import ./samples { in_letters, just_in_time, lettered_job, tiny_job, trucked }
+import ./samples { cramped_week, in_letters, just_in_time, lettered_job, tiny_job, trucked }
 
 fn started(job: Job) -> Dig {
   var rng = random.new(1)
@@ -73,4 +73,17 @@ test "it switches to an identical plate if the reserved one is buried" {
   var dig = Dig.new(lettered_job("A|BD|B", "AB"), [[0], [1, never_due], [never_due]])
   dig.finish()
   expect in_letters(dig.lifts) == "A:0>cut B:2>cut"
+}
+
+test "a dig that's rewound is just what it was" (seed: u32) {
+  var dig = started(cramped_week(seed))
+  for _ in 0..10 {
+    if dig.work_left() == 0 { return }
+    choice = dig.choices(2).last() else return
+    var next = copy dig
+    next.finish()
+    next.rewind(dig)
+    expect next == dig
+    if not dig.follow(choice) { return }
+  }
 }

@@ -59,7 +59,7 @@ fn Search.keep(edit self, lifts: [Lift]) {
 }
 
 // Finishes the dig by the rule of thumb, and keeps the plan if it's the best so far.
-fn Search.judge(edit self, take dig: Dig) -> Outcome {
+fn Search.judge(edit self, edit dig: Dig) -> Outcome {
   earlier_lifts = dig.lifts.size
   dig.finish()
   @steps_left -= (dig.lifts.size - earlier_lifts) * (2 * @job.stacks.size + 20)
@@ -81,14 +81,16 @@ fn Search.candidates(
   var candidates = List<Candidate>()
   for parent, dig in beam {
     if not @could_improve(dig) { continue }
+    var next = copy dig
     for choice in dig.choices(breadth) {
       if @is_over() { return [] }
       @steps_left -= 2 * @plate_count + dig.lifts.size + 20 * @job.stacks.size + 100
-      next = dig.after(choice) else continue
+      next.rewind(dig)
+      if not next.follow(choice) { continue }
       if not seen.add(next.fingerprint()) or not @could_improve(next) { continue }
 
       is_done = next.work_left() == 0
-      outcome = @judge(next)
+      outcome = @judge(edit next)
       if not is_done { candidates.push(Candidate { outcome, parent, choice }) }
     }
   }
@@ -105,7 +107,9 @@ fn Search.pass(edit self, start: Dig, width: Size) -> Bool {
     candidates = @candidates(beam, breadth, edit seen).sorted_by(candidate => candidate.outcome)
     if candidates.size > width { is_complete = false }
     beam = candidates.first_items(width).map(kept => {
-      beam[kept.parent].after(kept.choice) else panic("this choice has worked before")
+      var next = copy beam[kept.parent]
+      if not next.follow(kept.choice) { panic("this choice has worked before") }
+      next
     })
   }
 
@@ -121,7 +125,8 @@ fn Search.run(edit self) -> Bool {
     dues = reservations.choose(@job, width * reserving_steps, edit rng, @unloading) else return true
     start = Dig.new(@job, dues, @unloading)
     @steps_left -= width * reserving_steps
-    _ = @judge(start)
+    var finished = copy start
+    _ = @judge(edit finished)
     if width == 1 { @first_count = @count_to_beat }
     is_complete = @pass(start, width)
     if @is_over() { return @is_at_limit() }
