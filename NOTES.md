@@ -1,7 +1,7 @@
 # Notes
 
 ## Open questions for the owner
-May a plate go straight to the cutter while other delivered plates still wait? The ticket lets a truck's top plate go straight, but doesn't lift rule 7, that no later cut is made while a truck waits, and none of its cases makes such a cut. So rule 7 stands, and only the last plate to be unloaded can go straight. With `truck mill: hull keel` and `cut: keel hull`, both plates are stacked first, which takes four lifts where two would do, and has no plan if no stack can take them. If you'd allow it, may a plate also go straight while a second truck waits behind its own?
+None.
 
 ## Rules that must always hold
 1. The crane only ever lifts the top plate of a stack or a truck.
@@ -10,7 +10,7 @@ May a plate go straight to the cutter while other delivered plates still wait? T
 4. Every other plate that was in the yard or was delivered is in the yard, where the final stacks say that it is.
 5. The new plan never takes more lifts than the old module's, with or without trucks.
 6. No plan can take fewer lifts than the lower limit.
-7. Every truck is emptied in its turn, onto the stacks or straight to the cutter. Nothing comes off it until the cuts on earlier lines are made and the earlier trucks are empty, nothing goes onto it, and no later cut is made while it waits.
+7. Every truck is emptied in its turn, onto the stacks or straight to the cutter. Nothing comes off it until the cuts on earlier lines are made and the earlier trucks are empty, nothing goes onto it, and no later cut is made while any truck waits. So only the last plate to be unloaded may go straight.
 8. A plate that goes straight to the cutter is the top plate of its truck, and is the one that the cutting list asks for next.
 9. That plate is cut once, and is in none of the final stacks.
 

@@ -829,3 +829,37 @@ test "a plate goes straight, and the full stack of those like it stays as it is"
     """
   expect_result(job, CommandResult { stdout })
 }
+
+const one_empty_place = """
+  height: 100
+  overhang: 500
+  plate hull: 6000 x 2000 x 20
+  plate keel: 6000 x 2000 x 25
+  stack west:
+  """
+
+test "a plate doesn't go straight ahead of one under it, even if there's no other plan"
+    with scenarios {
+  job = "{one_empty_place}\ntruck mill: hull keel\ncut: keel hull\n"
+  expect_result(job, refusal(1, "no plan was found; try a higher --effort, or add an empty stack"))
+}
+
+test "a plate goes straight from the second truck, once the first is empty" with scenarios {
+  job = "{one_empty_place}\ntruck mill: keel\ntruck dock: hull\ncut: hull keel\n"
+  stdout = """
+    Lifts
+    1  keel  mill  -> west
+    2  hull  dock  -> cutter
+    3  keel  west  -> cutter
+
+    Final stacks, from the ground up
+    stack west:
+
+    Number of lifts
+    old module:  4
+    new plan:    3, the fewest possible
+    lower limit: 3
+
+    """
+  expect_result(job, CommandResult { stdout })
+}
