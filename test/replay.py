@@ -126,10 +126,35 @@ def old_count(height, sizes, stacks, schedule):
     return str(lifts)
 
 
+def can_follow(height, sizes, stacks, moves):
+    """Tries these (plate, origin, destination) on a copy of the stacks, and ignores the trucks."""
+    yard = {name: list(stack) for name, stack in stacks.items()}
+    for plate, origin, destination in moves:
+        if origin in yard and (not yard[origin] or yard[origin].pop() != plate):
+            return False
+        if destination in yard:
+            if not fits(height, sizes, plate, yard[destination]):
+                return False
+            yard[destination].append(plate)
+    return True
+
+
+def check_stacking_is_needed(height, sizes, stacks, lifts):
+    """A plate that could go straight is only stacked if the other lifts wouldn't work otherwise."""
+    moves = [(words[1], words[2], words[4]) for words in map(str.split, lifts)]
+    due = [at for at, (_, origin, to) in enumerate(moves) if origin not in stacks or to == "cutter"]
+    for first, then in zip(due, due[1:]):
+        (stacked, _, destination), (cut, origin, _) = moves[first], moves[then]
+        if stacked == cut and destination in stacks and origin in stacks:
+            others = moves[:first] + moves[first + 1:then] + moves[then + 1:]
+            assert not can_follow(height, sizes, stacks, others), lifts[first]
+
+
 def check(height, sizes, stacks, schedule, is_old_stuck=False):
     expected_old = old_count(height, sizes, stacks, schedule)
     output = run(height, sizes, stacks, schedule)
     lifts, final_stacks, counts = (part.splitlines()[1:] for part in output.split("\n\n"))
+    check_stacking_is_needed(height, sizes, stacks, lifts)
 
     done = []
     for step, line in enumerate(lifts):
@@ -166,7 +191,9 @@ for is_just_in_time in [False, True]:
     started = os.times().children_user
     went_straight = check(*with_trucks(shop, 5, 20, is_just_in_time))
     assert os.times().children_user - started < 10, "a week's plan took more than a few seconds"
-    assert went_straight == (5 if is_just_in_time else 0)
+
+    # The first truck's plate is stacked, since cutting one like it from the yard saves digging.
+    assert went_straight == (4 if is_just_in_time else 0)
 
 large = make_job(stack_count=200, depth=50, kind_count=1000, cut_count=2000)
 check(*with_trucks(large, truck_count=100, load_size=20))
