@@ -56,6 +56,18 @@ def with_trucks(job, truck_count, load_size, is_just_in_time=False):
     return height, sizes, stacks, schedule
 
 
+def make_sorted_job(kind_count, truck_count, load_size):
+    """Makes a yard with a stack for each kind, where each truck's load is cut before the next."""
+    rng = random.Random(kind_count)
+    sizes = {f"p{kind}": (*rng.choice(STOCK_SIZES), 10) for kind in range(kind_count)}
+    stacks = {f"s{at}": [plate] * 3 for at, plate in enumerate(sizes)}
+    schedule = []
+    for number in range(truck_count):
+        load = rng.choices(list(sizes), k=load_size)
+        schedule += [(f"t{number}", load), (None, rng.sample(load, load_size))]
+    return 10 * (3 + load_size), sizes, stacks, schedule
+
+
 def tasks(schedule):
     """Lists each plate in the order that it's due, with its truck, or None if it's to be cut."""
     return [
@@ -200,6 +212,17 @@ check(*with_trucks(large, truck_count=100, load_size=20))
 
 large = make_job(stack_count=200, depth=50, kind_count=1000, cut_count=2000)
 assert check(*with_trucks(large, truck_count=1000, load_size=2, is_just_in_time=True)) == 1000
+
+large = make_sorted_job(kind_count=30, truck_count=5000, load_size=10)
+fewest = len(tasks(large[3])) - could_go_straight(large[3])
+assert f"new plan:    {fewest}, the fewest possible" in run(*large)
+
+# With so few kinds, the plan is full of pairs of lifts that might make one straight lift.
+height, sizes, stacks, _ = make_job(stack_count=12, depth=15, kind_count=3, cut_count=0)
+roomy = (3 * height, sizes, stacks, [(None, range(300_000))])
+started = os.times().children_user
+run(*with_trucks(roomy, truck_count=100_000, load_size=3, is_just_in_time=True))
+assert os.times().children_user - started < 20, "100,000 trucks took more than a few seconds"
 
 job = make_job(stack_count=10, depth=12, kind_count=40, cut_count=50)
 assert run(*job) == run(*job), "the same job got two different plans"
