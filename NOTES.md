@@ -13,13 +13,18 @@ None.
 7. Every truck is emptied in its turn, onto the stacks or straight to the cutter. Nothing comes off it until the cuts on earlier lines are made and the earlier trucks are empty, nothing goes onto it, and no later cut is made while any truck waits. So only the last plate to be unloaded may go straight.
 8. A plate that goes straight to the cutter is the top plate of its truck, and is the one that the cutting list asks for next.
 9. That plate is cut once, and is in none of the final stacks.
+10. If keeping like with like finishes a job, I get a plan with no more lifts. So I do if the old module would finish it by sending each plate that no stack can take straight to the cutter, where it may. README.md describes both.
+11. More effort never lengthens the printed plan, or loses it.
+12. No printed plan has two lifts that one straight lift could replace.
+13. Being allowed to go straight never costs a plan or a lift, against what the same effort finds with every delivered plate stacked.
 
 ## Other rules
 - Overhang is measured against every plate lower in the stack, as the whole difference in length or in width. Height is the total thickness, with one limit for the whole yard.
 - A stack may start out beyond a limit, and so may a truck's load. The limits apply to each plate that the crane sets down.
 - A trip to the cutter counts as a lift, in both counts and in the lower limit, and so does each plate that comes off a truck. A plate that goes straight from a truck to the cutter counts once. The crane's travel isn't counted.
 - A plate can go straight to the cutter only if that leaves no truck waiting: it's the last plate on its truck, and any truck that has come behind it is empty. The height and overhang limits don't apply to it.
-- The new plan sends a plate straight where that shortens the plan or makes one possible. It may also stack that plate, and cut an identical one from the yard.
+- The new plan may stack a plate that could go straight, and cut an identical one from the yard, but only if its other lifts wouldn't work with the straight lift.
+- Of equally short plans, the search's is printed, then the old module's, and then that of keeping like with like. So a sorted yard's kinds may be mixed where that costs no lift.
 - The lower limit is at least the cuts plus the delivered plates, less one for each plate that could go straight to the cutter. It also counts digging that no delivery can save.
 - The crane takes one plate at a time, and never turns it. An empty place takes a plate of any length and width.
 - The new plan may move a plate that isn't in the way yet, to save a lift later or to make room, even while a truck waits.

@@ -204,7 +204,7 @@ for is_just_in_time in [False, True]:
     went_straight = check(*with_trucks(shop, 5, 20, is_just_in_time))
     assert os.times().children_user - started < 10, "a week's plan took more than a few seconds"
 
-    # The first truck's plate is stacked, since cutting one like it from the yard saves digging.
+    # The first truck's plate is stacked, and one like it is cut from the yard.
     assert went_straight == (4 if is_just_in_time else 0)
 
 large = make_job(stack_count=200, depth=50, kind_count=1000, cut_count=2000)
