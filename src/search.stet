@@ -28,8 +28,7 @@ type Search {
   count_to_beat: Int? = none,  // the fewest lifts so far, before any plan was straightened
   best: List<Lift>? = none,
   first_count: Int? = none,
-  // those left when it had done as well as any plan that stacks every plate
-  spare_steps: Int? = none,
+  spare_steps: Int? = none,  // those left when it first did as well as stacking every plate could
 }
 
 fn Search.new(job: Job, unloading: Unloading, lower_limit: Int, steps: Int) -> Search {
