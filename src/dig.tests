@@ -1,7 +1,8 @@
 import random
 import ./plan { Plan }
 import ./reservations
-import ./samples { cramped_week, in_letters, just_in_time, lettered_job, tiny_job, trucked }
+import ./testing/drawn_jobs { cramped_week, just_in_time, tiny_job, trucked }
+import ./testing/letters { in_letters, lettered_job }
 
 fn started(job: Job) -> Dig {
   var rng = random.new(1)

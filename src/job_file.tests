@@ -1,7 +1,8 @@
 import random
 import unicode
-import ./job_text { with_names, written }
-import ./samples { first_shortage, tiny_job, trucked, with_and_without_trucks }
+import ./testing/drawn_jobs { tiny_job, trucked, with_and_without_trucks }
+import ./testing/job_text { with_names, written }
+import ./testing/rule_models { first_shortage }
 
 const sample = """
   # Monday

@@ -1,5 +1,6 @@
-import ./samples { in_letters, lettered_job, sorted_week, tiny_job, with_and_without_trucks }
-import ./sorted_model { modeled_like_with_like }
+import ./testing/drawn_jobs { sorted_week, tiny_job, with_and_without_trucks }
+import ./testing/letters { in_letters, lettered_job }
+import ./testing/sorted_model { modeled_like_with_like }
 
 fn planned(stacks: Str, cuts: Str, height: Int = 9) -> Text {
   in_letters(lifts_for(lettered_job(stacks, cuts, height)) else return "stuck")

@@ -1,6 +1,7 @@
 import random
-import ./exhaustive { fewest_lifts }
-import ./samples { crowded_job, lettered_job, tiny_job, with_and_without_trucks }
+import ./testing/drawn_jobs { crowded_job, tiny_job, with_and_without_trucks }
+import ./testing/exhaustive { fewest_lifts }
+import ./testing/letters { lettered_job }
 import ./yard { Truck }
 
 fn limit_for(stacks: Str, cuts: Str) -> Int { lifts_needed(lettered_job(stacks, cuts), 1_000_000) }

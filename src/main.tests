@@ -1,11 +1,11 @@
 // These tests run the real main, and the real C code, on a simulated machine.
 import server/scenarios { CommandResult, run_command }
-import ./exhaustive { fewest_lifts }
-import ./job_text { plate_of_kind, with_names, written }
-import ./old_model { modeled_plan }
 import ./old_module { OldModule }
 import ./plan { Plan }
-import ./samples { just_in_time, tiny_job, trucked }
+import ./testing/drawn_jobs { just_in_time, tiny_job, trucked }
+import ./testing/exhaustive { fewest_lifts }
+import ./testing/job_text { plate_of_kind, with_names, written }
+import ./testing/old_model { modeled_plan }
 import ./yard { Lift }
 
 const monday = """

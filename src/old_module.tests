@@ -1,11 +1,11 @@
 // These tests call the real C code.
 import random
-import ./old_model { modeled_plan }
 import ./plan { Plan }
-import ./samples {
-  cramped_week, crowded_job, in_letters, lettered_job, shop_job, tiny_job, trucked,
-  with_and_without_trucks, with_oversize,
+import ./testing/drawn_jobs {
+  cramped_week, crowded_job, shop_job, tiny_job, trucked, with_and_without_trucks, with_oversize,
 }
+import ./testing/letters { in_letters, lettered_job }
+import ./testing/old_model { modeled_plan }
 
 fn old_plan(job: Job) -> Text { shown(OldModule.plan(job)) }
 

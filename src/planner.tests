@@ -1,11 +1,13 @@
-import ./exhaustive { fewest_lifts, has_replaceable_pair }
 import ./job_file
-import ./old_model { modeled_plan }
-import ./samples {
-  cramped_week, in_letters, lettered_job, mixed_job, shop_job, sorted_week, tiny_job, trucked,
-  week_for_stacking, with_and_without_trucks, with_oversize,
+import ./testing/drawn_jobs {
+  cramped_week, mixed_job, shop_job, sorted_week, tiny_job, trucked, with_and_without_trucks,
+  with_oversize,
 }
-import ./sorted_model { modeled_like_with_like }
+import ./testing/exhaustive { fewest_lifts, has_replaceable_pair }
+import ./testing/hard_jobs { week_for_stacking }
+import ./testing/letters { in_letters, lettered_job }
+import ./testing/old_model { modeled_plan }
+import ./testing/sorted_model { modeled_like_with_like }
 import ./yard { Truck }
 
 const steps = 20_000_000

@@ -1,4 +1,5 @@
-import ./samples { lettered_job, tiny_job, with_and_without_trucks }
+import ./testing/drawn_jobs { tiny_job, with_and_without_trucks }
+import ./testing/letters { lettered_job }
 import ./yard { Truck }
 
 fn chosen(job: Job) -> List<List<Due>>? {

@@ -1,10 +1,9 @@
-import ./exhaustive { fewest_lifts }
 import ./job_file
 import ./plan { Plan }
-import ./samples {
-  cramped_week, in_letters, jumbled_job, lettered_job, tiny_job, week_for_stacking,
-  with_and_without_trucks,
-}
+import ./testing/drawn_jobs { cramped_week, jumbled_job, tiny_job, with_and_without_trucks }
+import ./testing/exhaustive { fewest_lifts }
+import ./testing/hard_jobs { week_for_stacking }
+import ./testing/letters { in_letters, lettered_job }
 import ./yard { Plate }
 
 fn lifts_for(job: Job, steps: Int = 1_000_000) -> Text {

@@ -1,6 +1,7 @@
 import random
 import ./plan { Plan }
-import ./samples { in_letters, jumbled_job, lettered_job, lettered_plan }
+import ./testing/drawn_jobs { jumbled_job }
+import ./testing/letters { in_letters, lettered_job, lettered_plan }
 import ./yard { Truck }
 
 fn without_stops(stacks: Str, cuts: Str, moves: Str, height: Int = 9) -> Text {

@@ -1,7 +1,7 @@
 import random
-import ./exhaustive { has_replaceable_pair }
 import ./plan { Plan }
-import ./samples { in_letters, lettered_job, lettered_plan }
+import ./testing/exhaustive { has_replaceable_pair }
+import ./testing/letters { in_letters, lettered_job, lettered_plan }
 import ./yard { Truck }
 
 fn merged(stacks: Str, cuts: Str, moves: Str, height: Int = 9) -> Text {

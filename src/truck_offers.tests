@@ -1,4 +1,4 @@
-import ./samples { lettered_job }
+import ./testing/letters { lettered_job }
 
 fn shared(cuts: Str, prices: [Int]) -> TruckOffers {
   job = lettered_job("", cuts)

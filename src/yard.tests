@@ -1,4 +1,4 @@
-import ./samples { lettered_job }
+import ./testing/letters { lettered_job }
 
 fn straight_for(cuts: Str) -> List<Size?> { lettered_job("", cuts).straight_trucks() }
 

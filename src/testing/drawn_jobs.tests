@@ -1,84 +1,7 @@
-// Jobs for the tests of several modules.
+// Jobs that are drawn from a seed.
 import random
-import ./plan { Plan }
-import ./yard { Job, Lift, Limits, Origin, Plate, Truck }
-
-const letters = "AaBbCcDdEeFfGgHh"
-
-// Makes a job from letters, such as "AB|C|" for three stacks, each from the ground up. Every plate
-// is 1 mm thick, and those in lower case are too small to go under those in capitals. A truck's
-// load goes in parentheses among the cuts, as in "A(DE)D".
-pub fn lettered_job(stacks: Str, cuts: Str, height: Int = 9) -> Job {
-  var wanted = List<Plate>(), trucks = List<Truck>()
-  for part in cuts.split(')') {
-    (before, load) = part.cut('(')
-    wanted.append(lettered_plates(before))
-    if load is some(names) {
-      trucks.push(Truck { load: lettered_plates(names), cuts_before: wanted.size })
-    }
-  }
-
-  Job {
-    limits: Limits { height: height * 1000, overhang: 0 },
-    stacks: stacks.split('|').map(stack => lettered_plates(stack)),
-    cuts: wanted,
-    trucks,
-  }
-}
-
-fn lettered_plates(names: Str) -> List<Plate> {
-  names.bytes.map(letter => {
-    kind = letters.bytes.find(letter) else panic("a plate is a letter from A to H")
-    side = if letter is 'A'..='H' { 2000 } else { 1000 }
-    Plate { kind, length: side, width: side, thickness: 1000 }
-  })
-}
-
-// Makes a legal plan from pairs of stacks, as in "01 1c", where c is the cutter and t the first
-// truck that isn't empty.
-pub fn lettered_plan(job: Job, moves: Str) -> List<Lift> {
-  var yard = copy job.stacks, lifts = List<Lift>()
-  var loads = job.trucks.map(truck => truck.load)
-  for move in moves.words() {
-    from: Origin = if move[0] == 't' {
-      :truck(loads.find_where(load => not load.is_empty()) else panic("every truck is empty"))
-    } else {
-      :stack(move[0] - '0')
-    }
-
-    top = match from {
-      :stack(at) => yard[at].pop()
-      :truck(at) => loads[at].pop()
-    }
-
-    plate = top else panic("{move} has no plate to lift")
-    lifts.push(Lift {
-      plate,
-      from,
-      to: if move[1] == 'c' { :cutter } else { :stack(move[1] - '0') },
-    })
-
-    if move[1] != 'c' { yard[move[1] - '0'].push(plate) }
-  }
-
-  expect Plan.checked(job, lifts) is not none
-  lifts
-}
-
-// Writes a lettered job's lifts as in "B:0>1 A:0>cut", or "C:t0>1" for one from the first truck.
-pub fn in_letters(lifts: [Lift]) -> Text {
-  lifts
-    .map(lift => {
-      from = match lift.from {
-        :stack(at) => "{at}"
-        :truck(truck) => "t{truck}"
-      }
-
-      to = if lift.to is :stack(at) { "{at}" } else { "cut" }
-      "{Char(letters[lift.plate.kind])}:{from}>{to}"
-    })
-    .join(" ")
-}
+import ../yard { Job, Lift, Limits, Plate, Truck }
+import ./rule_models { first_shortage, may_go_straight }
 
 // Makes a job that's small enough to solve by trying everything. Its limits are often tight, its
 // stacks may start beyond them, and it may have no plan.
@@ -259,16 +182,6 @@ pub fn sorted_week(seed: u32) -> Job {
   with_week(Limits { height: rng.between(120, 300), overhang: 500 }, stacks, kinds, edit rng)
 }
 
-// Returns whether the next cut needs this plate of a truck, and would leave no other waiting.
-pub fn may_go_straight(job: Job, number: Size, level: Size) -> Bool {
-  truck = job.trucks[number]
-  level == 0
-    and job.cuts.get(truck.cuts_before) == truck.load[0]
-    and job.trucks[number + 1..].all(
-      later => later.load.is_empty() or later.cuts_before > truck.cuts_before
-    )
-}
-
 // Makes about half of the plates that could go straight to the cutter too large to lie on another.
 pub fn with_oversize(job: Job, seed: u32) -> Job {
   var rng = random.new(seed ^ 3), cuts = copy job.cuts, trucks = List<Truck>()
@@ -287,17 +200,6 @@ pub fn with_oversize(job: Job, seed: u32) -> Job {
 fn stack_for(plate: Plate, stacks: [List<Plate>], limits: Limits, edit rng: random.Rng) -> Size? {
   places = List.filled_by(stacks.size, at => Size(at))
   rng.choice(places.filter(at => limits.allow(plate, stacks[at])))
-}
-
-// Returns the first cut whose plate is used up, or hasn't come yet.
-pub fn first_shortage(job: Job) -> Size? {
-  for at, wanted in job.cuts {
-    loads = job.trucks.filter(truck => truck.cuts_before <= at).map(truck => truck.load)
-    supply = (job.stacks + loads).sum(pile => pile.count(plate => plate == wanted))
-    if job.cuts[..=at].count(plate => plate == wanted) > supply { return at }
-  }
-
-  none
 }
 
 // Has some of the yard's plates come on up to four trucks instead, in time for their cuts. A truck
@@ -340,38 +242,3 @@ pub fn just_in_time(job: Job, seed: u32) -> Job {
 pub fn with_and_without_trucks(job: Job, seed: u32) -> List<Job> {
   [job, trucked(job, seed), just_in_time(job, seed)]
 }
-
-// The search finds no plan for this week if it sends plates straight to the cutter.
-pub const week_for_stacking = """
-  height: 200
-  overhang: 500
-  plate A: 12000 x 2500 x 25
-  plate B: 8000 x 2000 x 10
-  plate C: 10000 x 2500 x 40
-  plate D: 10000 x 2500 x 25
-  plate E: 4000 x 2000 x 8
-  plate F: 8000 x 2000 x 30
-  plate G: 12000 x 2500 x 40
-  plate H: 4000 x 2000 x 25
-  plate I: 3000 x 1500 x 12
-  plate J: 6000 x 2000 x 20
-  plate K: 4000 x 2000 x 12
-  stack s0: C F J K
-  stack s1: D F J E I
-  stack s2: D F H K
-  stack s3: A B B B J E
-  stack s4: B K I
-  truck t1: G
-  cut: G K
-  truck t2: H G D H
-  cut: D
-  truck t3: B F E B H
-  truck t4: I
-  cut: I B
-  truck t5: A C F E F F
-  cut: B
-  truck t6: K I G
-  cut: C
-  truck t7: F D F A F F
-  cut: F
-  """

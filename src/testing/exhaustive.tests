@@ -1,6 +1,6 @@
 // A slow model, written from the spec, that shares no code with the planners.
-import ./plan { Plan }
-import ./yard { Job, Lift, Plate }
+import ../plan { Plan }
+import ../yard { Job, Lift, Plate }
 
 data State { stacks: List<List<Plate>>, loads: List<List<Plate>>, cuts_made: Int }
 

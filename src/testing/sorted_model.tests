@@ -1,8 +1,7 @@
 // A slow model of keeping like with like, written from the owner's words. It shares no code with
 // the planners.
-import ./old_model { has_room }
-import ./samples { may_go_straight }
-import ./yard { Job, Lift }
+import ../yard { Job, Lift }
+import ./rule_models { has_room, may_go_straight }
 
 pub fn modeled_like_with_like(job: Job) -> List<Lift>? {
   var stacks = copy job.stacks, lifts = List<Lift>()

@@ -1,18 +1,11 @@
 // A slow model of the old module, written from SPEC.md and NOTES.md. It shares no code with
 // legacy/.
-import ./old_module { OldPlan }
-import ./samples { may_go_straight }
-import ./yard { Job, Lift, Plate }
+import ../old_module { OldPlan }
+import ../yard { Job, Lift, Plate }
+import ./rule_models { has_room, may_go_straight }
 
 // Returns how many plates lie on the highest one like `wanted`.
 fn depth_of(wanted: Plate, stack: [Plate]) -> Int? { stack.reversed().find(wanted) }
-
-pub fn has_room(job: Job, plate: Plate, stack: [Plate]) -> Bool {
-  stack.sum(below => below.thickness) + plate.thickness <= job.limits.height
-    and stack.all(
-      below => max(plate.length - below.length, plate.width - below.width) <= job.limits.overhang
-    )
-}
 
 // With `has_straight_lifts`, a plate that no stack can take goes straight to the cutter if it may.
 pub fn modeled_plan(job: Job, has_straight_lifts: Bool = false) -> OldPlan {

@@ -1,7 +1,7 @@
 // Writes jobs as README.md describes them, for the tests of reading and of the whole command.
 import random
-import ./job_file { NamedJob }
-import ./yard { Job, Plate }
+import ../job_file { NamedJob }
+import ../yard { Job, Plate }
 
 // Some of these look like keywords, numbers or arrows, and some aren't one column for each byte.
 const names: List<Text> = [
