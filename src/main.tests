@@ -4,6 +4,7 @@ import ./old_module { OldModule }
 import ./plan { Plan }
 import ./testing/drawn_jobs { just_in_time, tiny_job, trucked }
 import ./testing/exhaustive { fewest_lifts }
+import ./testing/hard_jobs { week_with_missed_straight_lift, week_with_oversize_plate }
 import ./testing/job_text { plate_of_kind, with_names, written }
 import ./testing/old_model { modeled_plan }
 import ./yard { Lift }
@@ -673,56 +674,6 @@ test "a sorted yard gets that plan with an oversize plate too" with scenarios {
   expect_like_with_like("", "t1 t2 mill t3", 109)
 }
 
-const oversize_week = """
-  height: 236
-  overhang: 500
-  plate A: 3000 x 1500 x 12
-  plate B: 8000 x 2000 x 23
-  plate C: 8000 x 2000 x 12
-  plate D: 8000 x 2000 x 38
-  plate E: 12000 x 2500 x 20
-  plate F: 8000 x 2000 x 14
-  plate G: 6000 x 2500 x 13
-  plate H: 6000 x 2000 x 10
-  plate I: 6000 x 2500 x 24
-  plate J: 2500 x 1250 x 11
-  plate K: 12000 x 2500 x 6
-  plate L: 8000 x 2000 x 19
-  plate M: 2500 x 1250 x 20
-  plate N: 6000 x 2000 x 32
-  plate O: 2500 x 1250 x 13
-  plate P: 6000 x 2500 x 14
-  plate Q: 8000 x 2000 x 29
-  plate R: 6000 x 2000 x 13
-  plate S: 10000 x 2500 x 15
-  plate T: 2500 x 1250 x 9
-  plate U: 2500 x 1250 x 21
-  plate V: 3000 x 1500 x 27
-  plate W: 10000 x 2500 x 10
-  plate shell: 14000 x 3200 x 40
-  stack s0: K K L Q B B L H
-  stack s1: S W W F I G N H M
-  stack s2: E W D D D L C A M
-  stack s3: K S K G V T T
-  stack s4:
-  stack s5: Q B
-  truck t1: Q D J D U B T G Q I F N
-  cut: Q
-  truck t2: V L A L V F N L R F A V P
-  truck t3: O F B T R G T L Q
-  cut: O T A U G
-  truck t4: O J J C U M A H
-  cut: T J
-  truck t5: T T A U
-  cut: R G
-  truck t6: A O G
-  cut: A M A
-  truck t7: O O P G
-  cut: C F
-  truck mill: shell
-  cut: shell
-  """
-
 fn new_count(report: Str) -> Int {
   (_, some(rest)) = report.cut_text("new plan:") else panic("there's no plan")
   rest.words().first()?.trim_suffix(",").to_int() else panic("a count is a number")
@@ -730,7 +681,7 @@ fn new_count(report: Str) -> Int {
 
 test "one oversize plate doesn't cost a week its plan" with scenarios {
   with_tool(() => {
-    result = run_command(each("--effort 1", ""), input: oversize_week)
+    result = run_command(each("--effort 1", ""), input: week_with_oversize_plate)
     expect result.exit_code == 0 and result.stdout.contains("old module:  stuck at truck mill\n")
     expect new_count(result.stdout) <= 71
   })
@@ -769,34 +720,9 @@ test "an oversize plate goes straight once the one on it is stacked" with scenar
   expect_result(job, CommandResult { stdout })
 }
 
-const week_with_full_stack = """
-  height: 250
-  overhang: 500
-  plate A: 10000 x 2500 x 20
-  plate B: 6000 x 2500 x 12
-  plate C: 8000 x 2000 x 6
-  plate D: 3000 x 1500 x 12
-  plate E: 6000 x 2500 x 10
-  plate F: 2500 x 1250 x 12
-  plate tab: 2000 x 1000 x 50
-  stack west: tab tab tab tab tab
-  stack s0:
-  stack s1: D
-  stack s2: C B
-  truck t1: D E E E C C
-  truck t2: B F E D F
-  cut: D
-  truck t3: F F D D D D B B C C A
-  cut: E C
-  truck t4: A E E
-  cut: E A
-  truck mill: tab
-  cut: tab
-  """
-
 test "a plate isn't stacked while one like it is cut from a full stack" with scenarios {
   with_tool(() => {
-    report = run_command(each("--effort 1", ""), input: week_with_full_stack).stdout
+    report = run_command(each("--effort 1", ""), input: week_with_missed_straight_lift).stdout
     expect new_count(report) <= 33 and report.contains("tab  mill  -> cutter\n")
   })
 }

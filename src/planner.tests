@@ -4,7 +4,10 @@ import ./testing/drawn_jobs {
   with_oversize,
 }
 import ./testing/exhaustive { fewest_lifts, has_replaceable_pair }
-import ./testing/hard_jobs { week_for_stacking }
+import ./testing/hard_jobs {
+  week_for_stacking, week_longer_at_higher_effort, yard_lost_at_higher_effort,
+  yard_with_needless_stops,
+}
 import ./testing/letters { in_letters, lettered_job }
 import ./testing/old_model { modeled_plan }
 import ./testing/sorted_model { modeled_like_with_like }
@@ -124,113 +127,25 @@ test "a mistake by either planner, or a refusal by the old check, gives no plan"
   expect compare(job, steps) fails Bug.refused_by_old_module
 }
 
-const cramped_yard = """
-  height: 330
-  overhang: 500
-  plate A: 10936 x 1757 x 9
-  plate B: 10076 x 1436 x 11
-  plate C: 6004 x 1707 x 19
-  plate D: 6615 x 1907 x 11
-  plate E: 5137 x 1473 x 17
-  plate F: 7690 x 1862 x 8
-  plate G: 7122 x 1836 x 10
-  plate H: 6064 x 1640 x 14
-  plate I: 10836 x 1486 x 12
-  plate J: 5920 x 1659 x 17
-  plate K: 2983 x 1444 x 6
-  plate L: 9856 x 2036 x 12
-  plate M: 9648 x 2036 x 19
-  plate N: 11416 x 2028 x 7
-  plate O: 2566 x 1311 x 12
-  plate P: 8364 x 1842 x 17
-  stack 1: G E M N K P I L N
-  stack 2: I I M I L B K H H
-  stack 3: K K J E C A K H D
-  stack 4: H E N B E O C O A
-  stack 5: D G E L K H P G E
-  stack 6: L F M A N F P F K
-  stack 7: O J A O O M H K A
-  stack 8: A J C M J O E J E
-  cut: L E I J E G
-  """
-
 test "in a cramped yard, no plate is set down only to be picked straight up again" {
-  lifts = compare(job_file.parse(cramped_yard).job, 100_000_000).plan.lifts
+  lifts = compare(job_file.parse(yard_with_needless_stops).job, 100_000_000).plan.lifts
   for step in 1..lifts.size {
     if lifts[step - 1].to is :stack(at) { expect lifts[step].from != :stack(at) }
   }
 }
 
-const awkward_yard = """
-  height: 330
-  overhang: 500
-  plate A: 4445 x 1642 x 19
-  plate B: 4954 x 2103 x 7
-  plate C: 9645 x 1376 x 11
-  plate D: 9189 x 1277 x 19
-  plate E: 7147 x 1779 x 10
-  plate F: 4867 x 2399 x 6
-  plate G: 11462 x 1426 x 7
-  plate H: 3410 x 1741 x 10
-  plate I: 8562 x 2225 x 6
-  plate J: 9620 x 2176 x 18
-  plate K: 10444 x 1436 x 11
-  plate L: 11717 x 2062 x 12
-  plate M: 5394 x 1689 x 16
-  plate N: 6387 x 1565 x 11
-  plate O: 3701 x 1306 x 15
-  plate P: 10647 x 2464 x 8
-  plate Q: 5871 x 2079 x 18
-  plate R: 7478 x 2229 x 18
-  plate S: 4194 x 2152 x 13
-  plate T: 7029 x 1274 x 15
-  stack 1: P M I J S P K E I
-  stack 2: O Q M M P O C B D
-  stack 3: N P I M Q O H K F
-  stack 4: B H J S K A C L A
-  stack 5: O K T N K K H M O
-  stack 6: B L C S F G O Q G
-  stack 7: J A F R E L P A H
-  stack 8: H Q Q I A J C O C
-  stack 9:
-  stack 10:
-  cut: Q M P O A C S N M Q C K
-  """
-
 test "a yard that has a plan at effort 1 still has one at effort 2" {
-  job = job_file.parse(awkward_yard).job
+  job = job_file.parse(yard_lost_at_higher_effort).job
   at_first = compare(job, 100_000_000).plan.lifts.size
   expect compare(job, 200_000_000).plan.lifts.size <= at_first
 }
 
-const busy_week = """
-  height: 200
-  overhang: 500
-  plate A: 12000 x 2500 x 30
-  plate B: 10000 x 2500 x 20
-  plate C: 6000 x 2000 x 8
-  plate D: 6000 x 2500 x 15
-  plate E: 6000 x 2000 x 12
-  plate F: 6000 x 2000 x 40
-  plate G: 2500 x 1250 x 8
-  plate H: 12000 x 2500 x 25
-  stack s0: D
-  stack s1: C C
-  stack s2:
-  stack s3:
-  stack s4: A E
-  truck t1: A H C B D D A D F A E D
-  cut: A E
-  truck t2: E H B B F
-  cut: C A C
-  truck t3: A H A E
-  truck t4: C G F A D G A A A
-  cut: F D B
-  """
-
 test "a week that gets its shortest plan at effort 1 gets it at every effort" {
   effort = each(1, 3, 10)
-  expect compare(job_file.parse(busy_week).job, effort * 100_000_000).plan.lifts.size == 37
+  expect compare(
+    job_file.parse(week_longer_at_higher_effort).job,
+    effort * 100_000_000,
+  ).plan.lifts.size == 37
 }
 
 // A job with no plan counts as longer than any plan.
