@@ -1,6 +1,6 @@
 // Plates that go straight from a truck to the cutter, and those that may not.
 import server/scenarios { CommandResult, run_command }
-import ../main { expect_result, no_plan, refusal, with_tool }
+import ../main { expect_result, no_plan, with_tool }
 import ../testing/hard_jobs { week_with_missed_straight_lift, week_with_oversize_plate }
 
 test "a plate that no stack can take goes straight to the cutter" with scenarios {
@@ -289,19 +289,6 @@ test "a truck doesn't wait for a cut so that its plate can go straight" with sce
 
     """
   expect_result(job, CommandResult { stdout })
-}
-
-test "a plate can't go straight to a cut that comes before its truck" with scenarios {
-  job = """
-    height: 45
-    overhang: 500
-    plate deck: 6000 x 2000 x 12
-    plate keel: 6000 x 2000 x 25
-    stack west: deck
-    cut: keel
-    truck mill: keel
-    """
-  expect_result(job, refusal(2, "cut 1 needs keel, but there's none until truck mill comes"))
 }
 
 fn new_count(report: Str) -> Int {

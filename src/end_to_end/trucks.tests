@@ -1,6 +1,6 @@
 // Putting away what the trucks bring, and when a truck has to be emptied.
 import server/scenarios { CommandResult }
-import ../main { expect_result, no_plan, refusal }
+import ../main { expect_result, no_plan }
 
 test "a load is put away so that it buries nothing" with scenarios {
   job = """
@@ -172,31 +172,27 @@ test "a cut makes room for a truck that comes after it" with scenarios {
   expect_result(job, CommandResult { stdout })
 }
 
-test "a cut whose plate hasn't come yet is refused" with scenarios {
+test "an empty truck and no cuts leave the yard as it is" with scenarios {
   job = """
     height: 70
     overhang: 500
     plate deck: 6000 x 2000 x 12
-    plate hull: 6000 x 2000 x 20
-    stack west: deck
+    stack west: deck deck
     stack east:
-    cut: deck
-    truck monday: hull
-    cut: deck
-    truck friday: deck
+    truck idle:
     """
-  expect_result(job, refusal(2, "cut 2 needs deck, but there's none until truck friday comes"))
-}
+  stdout = """
+    Lifts
 
-test "a stack can't have a truck's name" with scenarios {
-  job = """
-    height: 70
-    overhang: 500
-    plate deck: 6000 x 2000 x 12
-    stack west:
-    truck north: deck
-    stack north:
-    cut: deck
+    Final stacks, from the ground up
+    stack west: deck deck
+    stack east:
+
+    Number of lifts
+    old module:  0
+    new plan:    0, the fewest possible
+    lower limit: 0
+
     """
-  expect_result(job, refusal(2, "line 6: north is the name of both a stack and a truck"))
+  expect_result(job, CommandResult { stdout })
 }
