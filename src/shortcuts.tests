@@ -2,7 +2,7 @@ import random
 import ./plan { Plan }
 import ./testing/drawn_jobs { jumbled_job }
 import ./testing/letters { in_letters, lettered_job, lettered_plan }
-import ./yard { Truck }
+import ./testing/wandering { Odds, wandering_plan }
 
 fn without_stops(stacks: Str, cuts: Str, moves: Str, height: Int = 9) -> Text {
   job = lettered_job(stacks, cuts, height)
@@ -42,43 +42,9 @@ test "a delivered plate waits on its truck while room is made, but not for a cut
 
 test "any legal plan is still legal without its stops" (seed: u32) {
   job = jumbled_job(seed)
-  var rng = random.new(seed), stacks = copy job.stacks
-  var lifts = List<Lift>(), cuts = List<Plate>(), trucks = List<Truck>()
-  has_trucks = each(false, true)
-  for _ in 0..400 {
-    (from, to) = (rng.below(stacks.size), rng.below(stacks.size))
-    plate = stacks[from].last() else continue
-    if has_trucks and rng.below(8) == 0 and job.limits.allow(plate, stacks[to]) {
-      if trucks.last()?.cuts_before != cuts.size {
-        trucks.push(Truck { load: [], cuts_before: cuts.size })
-      }
-
-      trucks[trucks.size - 1].load.insert(0, plate)
-      stacks[to].push(plate)
-      lifts.push(Lift { plate, from: :truck(trucks.size - 1), to: :stack(to) })
-      continue
-    }
-
-    if has_trucks and rng.below(20) == 0 {
-      trucks.push(Truck { load: [plate], cuts_before: cuts.size })
-      cuts.push(plate)
-      lifts.push(Lift { plate, from: :truck(trucks.size - 1), to: :cutter })
-      continue
-    }
-
-    if rng.below(20) == 0 {
-      cuts.push(plate)
-      lifts.push(Lift { plate, from: :stack(from), to: :cutter })
-    } else if to != from and job.limits.allow(plate, stacks[to]) {
-      stacks[to].push(plate)
-      lifts.push(Lift { plate, from: :stack(from), to: :stack(to) })
-    } else {
-      continue
-    }
-
-    _ = stacks[from].pop()
-  }
-
-  wandered = Job { ..job, cuts, trucks }
+  var rng = random.new(seed)
+  without_trucks = Odds { cuts: 1, moves: 19 }
+  odds = each(without_trucks, Odds { unloadings: 3, straight_lifts: 1, cuts: 1, moves: 19 })
+  (wandered, lifts) = wandering_plan(job, job.stacks.flatten(), tries: 400, odds, edit rng)
   expect Plan.checked(wandered, shortened(wandered, lifts)) is not none
 }

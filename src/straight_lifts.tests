@@ -2,7 +2,7 @@ import random
 import ./plan { Plan }
 import ./testing/exhaustive { has_replaceable_pair }
 import ./testing/letters { in_letters, lettered_job, lettered_plan }
-import ./yard { Truck }
+import ./testing/wandering { Odds, wandering_plan }
 
 fn merged(stacks: Str, cuts: Str, moves: Str, height: Int = 9) -> Text {
   job = lettered_job(stacks, cuts, height)
@@ -30,8 +30,8 @@ test "any one of several identical unloadings or cuts can be left out" {
   expect merged("A|BA|", "A(A)AB", "0c t2 1c 1c") == "A:1>cut A:t0>cut B:1>cut"
 }
 
-// Makes a job from drawn lifts. It has so few kinds that identical lifts often come in a row.
-fn wandering_plan(edit rng: random.Rng) -> (Job, List<Lift>) {
+// This yard has so few kinds that identical lifts often come in a row.
+fn repetitive_plan(edit rng: random.Rng) -> (Job, List<Lift>) {
   kinds = List.filled_by(rng.between(1, 3), kind => Plate {
     kind,
     length: rng.between(1, 3),
@@ -40,40 +40,12 @@ fn wandering_plan(edit rng: random.Rng) -> (Job, List<Lift>) {
   })
 
   limits = Limits { height: rng.between(2, 8), overhang: rng.between(0, 2) }
-  start = List.filled_by(rng.between(1, 4), _ => {
+  stacks = List.filled_by(rng.between(1, 4), _ => {
     List.filled_by(rng.between(0, 5), _ => kinds[rng.below(kinds.size)])
   })
 
-  var stacks = copy start, lifts = List<Lift>(), cuts = List<Plate>(), trucks = List<Truck>()
-  for _ in 0..rng.between(2, 40) {
-    (from, to, choice) = (rng.below(stacks.size), rng.below(stacks.size), rng.below(5))
-    if choice < 2 {
-      plate = kinds[rng.below(kinds.size)]
-      if not limits.allow(plate, stacks[to]) { continue }
-      if trucks.last()?.cuts_before != cuts.size or rng.below(4) == 0 {
-        trucks.push(Truck { load: [], cuts_before: cuts.size })
-      }
-
-      trucks[trucks.size - 1].load.insert(0, plate)
-      stacks[to].push(plate)
-      lifts.push(Lift { plate, from: :truck(trucks.size - 1), to: :stack(to) })
-      continue
-    }
-
-    plate = stacks[from].last() else continue
-    if choice < 4 {
-      cuts.push(plate)
-      lifts.push(Lift { plate, from: :stack(from), to: :cutter })
-    } else {
-      if to == from or not limits.allow(plate, stacks[to]) { continue }
-      stacks[to].push(plate)
-      lifts.push(Lift { plate, from: :stack(from), to: :stack(to) })
-    }
-
-    _ = stacks[from].pop()
-  }
-
-  (Job { limits, stacks: start, cuts, trucks }, lifts)
+  odds = Odds { unloadings: 2, cuts: 2, moves: 1 }
+  wandering_plan(Job { limits, stacks, cuts: [] }, kinds, tries: rng.between(2, 40), odds, edit rng)
 }
 
 test "any legal plan is still legal, and has no pair left, and only changes if it had one" (
@@ -81,7 +53,7 @@ test "any legal plan is still legal, and has no pair left, and only changes if i
 ) {
   var rng = random.new(seed)
   for _ in 0..100 {
-    (job, lifts) = wandering_plan(edit rng)
+    (job, lifts) = repetitive_plan(edit rng)
     fewer = straightened(job, lifts)
     expect Plan.checked(job, fewer) is not none and not has_replaceable_pair(job, fewer)
     expect (fewer != lifts) == has_replaceable_pair(job, lifts)
