@@ -15,6 +15,7 @@ import ./plan {
   are_safe, goes_straight, is_legal, load_after, no_plan_beats, sent_to_cutter, stack_after,
 }
 import ./truck_offers
+import ./work
 import ./yard { Job, Lift, Plate, could_go_straight, straight_cuts }
 
 part proofs/lower_limit
@@ -149,12 +150,11 @@ fn Horizon.new(job: Job, max_steps: Int) -> Horizon {
     cuts += 1
   }
 
-  plate_count = job.stacks.sum(stack => stack.size) + job.delivery_count()
   Horizon {
     cuts,
     kind_count: holders.size,
     openings,
-    steps_per_round: steps + 20 * plate_count + 1,
+    steps_per_round: work.price_round_cost(steps, job.plate_count()),
   }
 }
 

@@ -77,7 +77,8 @@ test "digging is counted when a large load is one plate short" {
 test "a truck that comes too late to help adds just its plates to the limit" (seed: u32) {
   job = crowded_job(seed)
   late = Job { ..job, trucks: [Truck { load: job.cuts, cuts_before: job.cuts.size }] }
-  expect lifts_needed(late, 100_000_000) == lifts_needed(job, 100_000_000) + job.cuts.size
+  steps = work.steps_per_effort
+  expect lifts_needed(late, steps) == lifts_needed(job, steps) + job.cuts.size
 }
 
 test "no plan beats the limit, however few steps it gets" (seed: u32) {

@@ -7,9 +7,9 @@ import system
 import ./job_file
 import ./planner
 import ./report
+import ./work { steps_per_effort }
 
 type Effort = Int where 1 <= it <= 1_000_000
-const steps_per_effort = 100_000_000  // This takes about a tenth of a second.
 
 // Plans the crane lifts that bring steel plates to the cutter in order.
 data Options {

@@ -7,6 +7,7 @@ import ./plan { Plan, is_legal, no_plan_beats }
 import ./search
 import ./shortcuts
 import ./straight_lifts
+import ./work
 import ./yard { Job, Lift, straight_cuts }
 
 pub type Comparison {
@@ -120,7 +121,7 @@ pub fn compare(job: Job, steps: Int) -> Comparison {
     old_plan
   }
 
-  limit = lower_limit.lifts_needed(job, steps / 10)
+  limit = lower_limit.lifts_needed(job, work.lower_limit_steps(steps))
   found = search.shortest(job, limit, steps)
   plan = shortest_of(job, [
     found.best,

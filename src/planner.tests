@@ -11,6 +11,7 @@ import ./testing/hard_jobs {
 import ./testing/letters { in_letters, lettered_job }
 import ./testing/old_model { modeled_plan }
 import ./testing/sorted_model { modeled_like_with_like }
+import ./work { steps_per_effort }
 import ./yard { Truck }
 
 const steps = 20_000_000
@@ -128,7 +129,7 @@ test "a mistake by either planner, or a refusal by the old check, gives no plan"
 }
 
 test "in a cramped yard, no plate is set down only to be picked straight up again" {
-  lifts = compare(job_file.parse(yard_with_needless_stops).job, 100_000_000).plan.lifts
+  lifts = compare(job_file.parse(yard_with_needless_stops).job, steps_per_effort).plan.lifts
   for step in 1..lifts.size {
     if lifts[step - 1].to is :stack(at) { expect lifts[step].from != :stack(at) }
   }
@@ -136,15 +137,15 @@ test "in a cramped yard, no plate is set down only to be picked straight up agai
 
 test "a yard that has a plan at effort 1 still has one at effort 2" {
   job = job_file.parse(yard_lost_at_higher_effort).job
-  at_first = compare(job, 100_000_000).plan.lifts.size
-  expect compare(job, 200_000_000).plan.lifts.size <= at_first
+  at_first = compare(job, steps_per_effort).plan.lifts.size
+  expect compare(job, 2 * steps_per_effort).plan.lifts.size <= at_first
 }
 
 test "a week that gets its shortest plan at effort 1 gets it at every effort" {
   effort = each(1, 3, 10)
   expect compare(
     job_file.parse(week_longer_at_higher_effort).job,
-    effort * 100_000_000,
+    effort * steps_per_effort,
   ).plan.lifts.size == 37
 }
 
@@ -194,5 +195,5 @@ test "no printed plan has two lifts that one straight lift could replace" (seed:
 
 test "a week that has a plan with every delivered plate stacked doesn't lose it" {
   job = job_file.parse(week_for_stacking).job
-  expect printed_count(job, each(1, 10) * 100_000_000) <= 55
+  expect printed_count(job, each(1, 10) * steps_per_effort) <= 55
 }

@@ -5,6 +5,7 @@
 // plate has no stack yet. It counts as an obstruction if no cut takes it, since it then stays on
 // top of something. One that may go straight to the cutter is always reserved for that cut.
 import random
+import ./work
 import ./yard { Job, Unloading }
 
 // The position in the cutting list that a plate is reserved for, or `never_due`.
@@ -167,7 +168,7 @@ fn Reservations.anneal(edit self, job: Job, straight: [Size?], steps: Int, edit 
 
   pairs = open_cuts.sum(cut => @copies[job.cuts[cut].kind].size)
   ideal_trades = pairs * trades_per_pair
-  trades = min(ideal_trades, steps / (8 * job.tallest() + 40))
+  trades = min(ideal_trades, steps / work.trade_cost(job.tallest()))
   for done in 0..trades {
     cut = open_cuts[rng.below(open_cuts.size)]
     copies = @copies[job.cuts[cut].kind][..]

@@ -2,16 +2,16 @@
 //
 // A pass goes forward one lift at a time. It judges each choice by letting the rule of thumb finish
 // the whole job from there, and keeps the best few. Each pass keeps twice as many as the
-// last. Work is counted in steps and not in time, so a job gets the same plan on any machine.
+// last. It stops when its steps are spent, and work.stet says what they buy.
 import random
 import ./dig { Choice, Dig }
 import ./reservations
 import ./shortcuts
 import ./straight_lifts
+import ./work
 import ./yard { Job, Lift, Unloading }
 
-const max_width = 32_768                // A pass holds this many copies of the yard at once.
-const max_reserving_steps = 60_000_000  // for the first pass, and twice as many for each after it
+const max_width = 32_768  // A pass holds this many copies of the yard at once.
 
 // How a dig ends under the rule of thumb. Lower is better, so getting stuck later beats sooner.
 data Outcome { work_left: Int, lifts: Int }
@@ -32,8 +32,7 @@ type Search {
 }
 
 fn Search.new(job: Job, unloading: Unloading, lower_limit: Int, steps: Int) -> Search {
-  plate_count = job.stacks.sum(stack => stack.size) + job.delivery_count()
-  Search { job, unloading, plate_count, lower_limit, steps_left: steps }
+  Search { job, unloading, plate_count: job.plate_count(), lower_limit, steps_left: steps }
 }
 
 fn Search.is_at_limit(self) -> Bool { @best is some(lifts) and lifts.size <= @lower_limit }
@@ -61,10 +60,10 @@ fn Search.keep(edit self, lifts: [Lift]) {
 fn Search.judge(edit self, edit dig: Dig) -> Outcome {
   earlier_lifts = dig.lifts.size
   dig.finish()
-  @steps_left -= (dig.lifts.size - earlier_lifts) * (2 * @job.stacks.size + 20)
+  @steps_left -= work.rule_of_thumb_cost(dig.lifts.size - earlier_lifts, @job.stacks.size)
   if dig.work_left() == 0 and @could_improve(dig) {
     @keep(dig.lifts)
-    @steps_left -= 200 * dig.lifts.size
+    @steps_left -= work.shortening_cost(dig.lifts.size)
   }
 
   Outcome { work_left: dig.work_left(), lifts: dig.lifts.size }
@@ -83,7 +82,7 @@ fn Search.candidates(
     var next = copy dig
     for choice in dig.choices(breadth) {
       if @is_over() { return [] }
-      @steps_left -= 2 * @plate_count + dig.lifts.size + 20 * @job.stacks.size + 100
+      @steps_left -= work.choice_cost(@plate_count, dig.lifts.size, @job.stacks.size)
       next.rewind(dig)
       if not next.follow(choice) { continue }
       if not seen.add(next.fingerprint()) or not @could_improve(next) { continue }
@@ -117,7 +116,7 @@ fn Search.pass(edit self, start: Dig, width: Size) -> Bool {
 
 // Makes ever wider passes. Returns whether it has reached the lower limit, or tried everything.
 fn Search.run(edit self) -> Bool {
-  reserving_steps = min(100 * @job.cuts.size * @plate_count, max_reserving_steps)
+  reserving_steps = work.reserving_steps(@job.cuts.size, @plate_count)
   var width = 1, rng = random.new(0)
   loop {
     // Equally good reservations can lead to very different plans, so each pass draws its own.

@@ -4,6 +4,7 @@ import ./testing/drawn_jobs { cramped_week, jumbled_job, tiny_job, with_and_with
 import ./testing/exhaustive { fewest_lifts }
 import ./testing/hard_jobs { week_for_stacking }
 import ./testing/letters { in_letters, lettered_job }
+import ./work { steps_per_effort }
 import ./yard { Plate }
 
 fn lifts_for(job: Job, steps: Int = 1_000_000) -> Text {
@@ -131,7 +132,7 @@ fn stacked_count(job: Job, steps: Int) -> Int? {
 
 test "with every plate stacked, it finds what it did before plates could go straight" {
   expect stacked_count(lettered_job("|", "(A)A"), 1_000_000) == 2
-  expect stacked_count(job_file.parse(week_for_stacking).job, 100_000_000) == 55
+  expect stacked_count(job_file.parse(week_for_stacking).job, steps_per_effort) == 55
 }
 
 test "being allowed to go straight never costs a plan or a lift" (seed: u32) {

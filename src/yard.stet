@@ -54,6 +54,9 @@ pub fn Job.tallest(self) -> Int { @stacks.map(stack => stack.size).max() else 0 
 // Returns how many plates the trucks bring.
 pub fn Job.delivery_count(self) -> Int { @trucks.sum(truck => truck.load.size) }
 
+// Returns how many plates there are in the yard and on the trucks.
+pub fn Job.plate_count(self) -> Int { @stacks.sum(stack => stack.size) + @delivery_count() }
+
 // The last plate to come off the trucks that come just before this cut.
 pub spec fn last_unloaded(trucks: [Truck], cut: Int) -> Plate? {
   truck = try trucks.last()
