@@ -41,8 +41,9 @@ pub table Bug           | message: Str {
   limit_too_high        | "the lower limit is above a real plan"
 }
 
-// Returns the lifts to propose for a plan of the old module's, if it has finished.
-fn from_old_module(job: Job, old_plan: OldPlan, found: search.Found) -> List<Lift>? {
+// Returns the lifts to propose for a plan of the old module's, if it has finished. `first_count` is
+// the length of the search's first plan.
+fn from_old_module(job: Job, old_plan: OldPlan, first_count: Int?) -> List<Lift>? {
   claim if succeeds { (result is none) == (old_plan is :stuck(_)) }
   claim if succeeds and old_plan is :finished(lifts) {
     is_legal(job, lifts) and result is some(proposed) and proposed.size <= lifts.size
@@ -52,8 +53,8 @@ fn from_old_module(job: Job, old_plan: OldPlan, found: search.Found) -> List<Lif
   if Plan.checked(job, lifts) is none { fail Bug.illegal_old_plan }
 
   // Shortening a long plan is slow, so it's left out if the search does as well from the start. To
-  // go by the search's best plan would let more effort lose the shortened one.
-  is_beaten = found.first_count is some(count) and count <= lifts.size
+  // go by the search's best plan would let more effort lose the shortened one (rule 9 in NOTES.md).
+  is_beaten = first_count is some(count) and count <= lifts.size
   if is_beaten or job.straight_count() == 0 { return lifts }
 
   // The old module stacks every delivered plate, even one that it then picks straight up to cut.
@@ -125,7 +126,7 @@ pub fn compare(job: Job, steps: Int) -> Comparison {
   found = search.shortest(job, limit, steps)
   plan = shortest_of(job, [
     found.best,
-    from_old_module(job, old_way, found),
+    from_old_module(job, old_way, found.first_count),
     like_with_like.lifts_for(job),
   ])
   if not OldModule.accepts(job, plan.lifts) { fail Bug.refused_by_old_module }

@@ -104,15 +104,13 @@ test "the old plan is kept if the search finds a longer one, or none" {
     Lift { plate, from: :stack(0), to: :stack(1) },
     Lift { plate, from: :stack(1), to: :cutter },
   ]
-  found = search.Found { best: each(some(detour), none), first_count: none }
-  proposals = [found.best, from_old_module(job, old_plan, found)]
+  proposals = [each(some(detour), none), from_old_module(job, old_plan, first_count: none)]
   expect shortest_of(job, proposals).lifts == lifts_of(old_plan)
 }
 
 test "a plate still goes straight to the cutter if the old plan is kept" {
   job = lettered_job("B", "(A)AB")
-  proposal =
-    from_old_module(job, OldModule.plan(job), search.Found { best: none, first_count: none })
+  proposal = from_old_module(job, OldModule.plan(job), first_count: none)
   expect in_letters(shortest_of(job, [proposal]).lifts) == "A:t0>cut B:0>cut"
 }
 

@@ -3,11 +3,14 @@
 // A pass goes forward one lift at a time. It judges each choice by letting the rule of thumb finish
 // the whole job from there, and keeps the best few. Each pass keeps twice as many as the
 // last. It stops when its steps are spent, and work.stet says what they buy.
+//
+// More effort must never lengthen a plan, or lose it (rule 9 in NOTES.md). So the steps that a
+// search is allowed only say when it stops, and nothing but `is_over` may read them.
 import random
 import ./dig { Choice, Dig }
+import ./findings { Findings }
 import ./reservations
 import ./shortcuts
-import ./straight_lifts
 import ./work
 import ./yard { Job, Lift, Unloading }
 
@@ -24,46 +27,33 @@ type Search {
   unloading: Unloading,
   plate_count: Int,
   lower_limit: Int,
-  steps_left: Int,
-  count_to_beat: Int? = none,  // the fewest lifts so far, before any plan was straightened
-  best: List<Lift>? = none,
-  first_count: Int? = none,
-  spare_steps: Int? = none,  // those left when it first did as well as stacking every plate could
+  steps_allowed: Int,
+  steps_spent: Int = 0,
+  findings: Findings,
 }
 
-fn Search.new(job: Job, unloading: Unloading, lower_limit: Int, steps: Int) -> Search {
-  Search { job, unloading, plate_count: job.plate_count(), lower_limit, steps_left: steps }
+fn Search.new(job: Job, unloading: Unloading, lower_limit: Int, steps_allowed: Int) -> Search {
+  plate_count = job.plate_count()
+  Search { job, unloading, plate_count, lower_limit, steps_allowed, findings: Findings.new() }
 }
 
-fn Search.is_at_limit(self) -> Bool { @best is some(lifts) and lifts.size <= @lower_limit }
+fn Search.is_at_limit(self) -> Bool { @findings.best is some(lifts) and lifts.size <= @lower_limit }
 
-fn Search.is_over(self) -> Bool { @steps_left <= 0 or @is_at_limit() }
+fn Search.is_over(self) -> Bool { @steps_spent >= @steps_allowed or @is_at_limit() }
 
 fn Search.could_improve(self, dig: Dig) -> Bool {
-  count = @count_to_beat else return true
+  count = @findings.count_to_beat() else return true
   dig.lifts.size + dig.work_left() < count
-}
-
-// A longer plan may gain more from straightening than a shorter one, so each is straightened as
-// it's found, and not just the last.
-fn Search.keep(edit self, lifts: [Lift]) {
-  shortened = shortcuts.shortened(@job, lifts, @unloading)
-  @count_to_beat = shortened.size
-  straightened = straight_lifts.straightened(@job, shortened)
-  if @best is not some(best) or straightened.size < best.size { @best = straightened }
-  if @spare_steps is none and straightened.size <= @job.cuts.size + @job.delivery_count() {
-    @spare_steps = max(@steps_left, 0)
-  }
 }
 
 // Finishes the dig by the rule of thumb, and keeps the plan if it's the best so far.
 fn Search.judge(edit self, edit dig: Dig) -> Outcome {
   earlier_lifts = dig.lifts.size
   dig.finish()
-  @steps_left -= work.rule_of_thumb_cost(dig.lifts.size - earlier_lifts, @job.stacks.size)
+  @steps_spent += work.rule_of_thumb_cost(dig.lifts.size - earlier_lifts, @job.stacks.size)
   if dig.work_left() == 0 and @could_improve(dig) {
-    @keep(dig.lifts)
-    @steps_left -= work.shortening_cost(dig.lifts.size)
+    @findings.add(@job, shortcuts.shortened(@job, dig.lifts, @unloading), @steps_spent)
+    @steps_spent += work.shortening_cost(dig.lifts.size)
   }
 
   Outcome { work_left: dig.work_left(), lifts: dig.lifts.size }
@@ -82,7 +72,7 @@ fn Search.candidates(
     var next = copy dig
     for choice in dig.choices(breadth) {
       if @is_over() { return [] }
-      @steps_left -= work.choice_cost(@plate_count, dig.lifts.size, @job.stacks.size)
+      @steps_spent += work.choice_cost(@plate_count, dig.lifts.size, @job.stacks.size)
       next.rewind(dig)
       if not next.follow(choice) { continue }
       if not seen.add(next.fingerprint()) or not @could_improve(next) { continue }
@@ -114,23 +104,44 @@ fn Search.pass(edit self, start: Dig, width: Size) -> Bool {
   is_complete
 }
 
-// Makes ever wider passes. Returns whether it has reached the lower limit, or tried everything.
-fn Search.run(edit self) -> Bool {
+// Why a search stopped. Only after it gave up could another search do better.
+type Ending = at_limit | tried_everything | too_few_plates | gave_up
+
+data Summary { ending: Ending, first_count: Int? }
+
+// Makes ever wider passes.
+fn Search.run(edit self) -> Summary {
   reserving_steps = work.reserving_steps(@job.cuts.size, @plate_count)
-  var width = 1, rng = random.new(0)
+  var width = 1, rng = random.new(0), first_count: Int? = none
   loop {
     // Equally good reservations can lead to very different plans, so each pass draws its own.
-    dues = reservations.choose(@job, width * reserving_steps, edit rng, @unloading) else return true
+    dues = reservations.choose(@job, width * reserving_steps, edit rng, @unloading)
+      else return Summary { ending: :too_few_plates, first_count }
     start = Dig.new(@job, dues, @unloading)
-    @steps_left -= width * reserving_steps
+    @steps_spent += width * reserving_steps
     var finished = copy start
     _ = @judge(edit finished)
-    if width == 1 { @first_count = @count_to_beat }
+    if width == 1 { first_count = @findings.count_to_beat() }
     is_complete = @pass(start, width)
-    if @is_over() { return @is_at_limit() }
-    if is_complete or width == max_width { return is_complete }
+    if @ending_after(width, is_complete) is some(ending) { return Summary { ending, first_count } }
     width *= 2
   }
+}
+
+// Returns none if a wider pass should follow this one.
+fn Search.ending_after(self, width: Size, is_complete: Bool) -> Ending? {
+  if @is_at_limit() { return :at_limit }
+  if @is_over() { return :gave_up }  // The pass may have been cut short, even if it looks complete.
+  if is_complete { return :tried_everything }
+  if width == max_width { :gave_up } else { none }
+}
+
+// Returns the steps for the search that stacks every plate. It gets them all, unless the first
+// search has done as well as stacking ever could. It then still runs as far as the first took to
+// do that, since it does so at a lower effort, and its plans may be the shortest once straightened.
+fn steps_for_stacking(job: Job, first_search: Findings, steps: Int) -> Int {
+  fewest_stacked = job.cuts.size + job.delivery_count()
+  min(first_search.steps_to_reach(fewest_stacked) else steps, steps)
 }
 
 pub data Found {
@@ -139,19 +150,25 @@ pub data Found {
 }
 
 // Returns the shortest plan that it finds in about `steps`, or twice as many if a plate could go
-// straight to the cutter, and stops early at `lower_limit` lifts. The steps only say when to stop,
-// so more of them never give a worse plan.
+// straight to the cutter, and stops early at `lower_limit` lifts.
 pub fn shortest(job: Job, lower_limit: Int, steps: Int) -> Found {
-  var search = Search.new(job, :may_go_straight, lower_limit, steps)
-  is_settled = search.run()
-  found = Found { best: search.best, first_count: search.first_count }
-  if is_settled or job.straight_count() == 0 { return found }
+  var first = Search.new(job, :may_go_straight, lower_limit, steps)
+  Summary { ending, first_count } = first.run()
+  if ending is not :gave_up or job.straight_count() == 0 {
+    return Found { best: first.findings.best, first_count }
+  }
 
-  // A straight lift looks best at the time, but can lead away from a plan that stacking would find.
-  // Once stacking can't win, this stops. It still runs that far, as it does at a lower effort,
-  // because its plans may be the shortest after they're straightened.
-  var stacking = Search.new(job, :always_stacked, lower_limit, steps - (search.spare_steps else 0))
-  stacking.best = search.best
+  // A straight lift looks best at the time, but can lead away from a plan that stacking would find,
+  // and it must never cost a plan or a lift (rule 10). This search starts afresh, because what the
+  // first one found depends on the effort, and so mustn't steer it (rule 9).
+  stacking_steps = steps_for_stacking(job, first.findings, steps)
+  var stacking = Search.new(job, :always_stacked, lower_limit, stacking_steps)
   _ = stacking.run()
-  Found { ..found, best: stacking.best }
+  Found { best: shorter_of(first.findings.best, stacking.findings.best), first_count }
+}
+
+// Of equally short plans, this keeps the first.
+fn shorter_of(take first: List<Lift>?, take second: List<Lift>?) -> List<Lift>? {
+  count = first?.size else return second
+  if second is some(lifts) and lifts.size < count { second } else { first }
 }

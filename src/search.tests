@@ -127,7 +127,7 @@ test "more steps never give a longer plan, or lose one" (seed: u32) {
 fn stacked_count(job: Job, steps: Int) -> Int? {
   var search = Search.new(job, :always_stacked, lower_limit: 0, steps)
   _ = search.run()
-  search.count_to_beat
+  search.findings.count_to_beat()
 }
 
 test "with every plate stacked, it finds what it did before plates could go straight" {
