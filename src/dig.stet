@@ -1,6 +1,6 @@
 // A job that's partly done, and a rule of thumb that finishes it quickly.
-import ./reservations { Due, Place, never_due }
-import ./yard { Destination, Job, Lift, Limits, Plate, Unloading }
+import ./reservations { Due, Dues, never_due }
+import ./yard { Destination, Job, Lift, Limits, Origin, Plate, StackPlace, Unloading }
 
 // Sums up a stack, so that trying a plate on it doesn't need a look at each plate beneath.
 data Surface { headroom: Int, max_length: Int, max_width: Int, soonest: Due }
@@ -33,8 +33,8 @@ data Layer { plate: Plate, due: Due, beneath: Surface }
 // A plate that a truck brings.
 data Delivery { plate: Plate, due: Due, truck: Size, may_go_straight: Bool }
 
-// `from` is a stack, or one past the last for the waiting truck.
-pub data Move { from: Size, to: Destination }
+// If `from` is a truck, it's the one that's waiting.
+pub data Move { from: Origin, to: Destination }
 
 pub type Dig {
   job: Frozen<Job>,
@@ -47,12 +47,12 @@ pub type Dig {
   left_to_stack: Int,  // the plates on trucks that can't go straight to the cutter
 }
 
-pub fn Dig.new(job: Job, dues: [List<Due>], unloading: Unloading = :may_go_straight) -> Dig {
+pub fn Dig.new(job: Job, dues: Dues, unloading: Unloading = :may_go_straight) -> Dig {
   straight = unloading.straight_trucks(job)
   var deliveries = List<Delivery>()
   for at, truck in job.trucks {
     for level, plate in reverse truck.load {
-      due = dues[job.stacks.size + at][level]
+      due = dues.on_trucks[at][level]
       may_go_straight = level == 0 and due == truck.cuts_before and straight[due] == at
       deliveries.push(Delivery { plate, due, truck: at, may_go_straight })
     }
@@ -67,7 +67,7 @@ pub fn Dig.new(job: Job, dues: [List<Due>], unloading: Unloading = :may_go_strai
   }
 
   for at, stack in job.stacks {
-    for level, plate in stack { dig.set_down(at, plate, dues[at][level]) }
+    for level, plate in stack { dig.set_down(at, plate, dues.on_stacks[at][level]) }
   }
 
   dig
@@ -77,10 +77,12 @@ pub fn Dig.new(job: Job, dues: [List<Due>], unloading: Unloading = :may_go_strai
 // stack. Each takes a lift of its own.
 pub fn Dig.work_left(self) -> Int { @job.cuts.size - @cuts_made + @left_to_stack }
 
-fn Dig.truck_bay(self) -> Size { @stacks.size }
-
 fn Dig.is_truck_waiting(self) -> Bool {
   @deliveries.get(@unloaded) is some(next) and @job.trucks[next.truck].cuts_before <= @cuts_made
+}
+
+fn Dig.waiting_truck(self) -> Origin? {
+  if @is_truck_waiting() { :truck(@deliveries[@unloaded].truck) } else { none }
 }
 
 fn Dig.is_cut_next(self) -> Bool { @cuts_made < @job.cuts.size and not @is_truck_waiting() }
@@ -98,10 +100,9 @@ fn Dig.pick_up(edit self, at: Size) -> Layer {
 }
 
 fn Dig.make(edit self, move: Move) {
-  if move.from == @truck_bay() { return @unload(move.to) }
-
-  layer = @pick_up(move.from)
-  @lifts.push(Lift { plate: layer.plate, from: :stack(move.from), to: move.to })
+  :stack(from) = move.from else return @unload(move.to)
+  layer = @pick_up(from)
+  @lifts.push(Lift { plate: layer.plate, from: move.from, to: move.to })
   match move.to {
     :stack(to) => @set_down(to, layer.plate, layer.due)
     :cutter => {
@@ -131,16 +132,16 @@ fn Dig.source(self) -> Size {
 }
 
 // Returns where the plate for the next cut lies.
-fn Dig.reserved(self) -> Place {
+fn Dig.reserved(self) -> StackPlace {
   stack = @source()
   level = @stacks[stack].find_last_where(layer => layer.due == @cuts_made)
     else panic("the source holds the reserved plate")
-  Place { stack, level }
+  StackPlace { stack, level }
 }
 
-fn Dig.depth(self, place: Place) -> Int { @stacks[place.stack].size - 1 - place.level }
+fn Dig.depth(self, place: StackPlace) -> Int { @stacks[place.stack].size - 1 - place.level }
 
-fn Dig.set_due(edit self, place: Place, due: Due) {
+fn Dig.set_due(edit self, place: StackPlace, due: Due) {
   var layers = @stacks[place.stack].split_off(place.level)
   layers[0].due = due
   @surfaces[place.stack] = layers[0].beneath
@@ -148,7 +149,7 @@ fn Dig.set_due(edit self, place: Place, due: Due) {
 }
 
 // Swaps what two identical plates are reserved for.
-fn Dig.trade(edit self, first: Place, second: Place) {
+fn Dig.trade(edit self, first: StackPlace, second: StackPlace) {
   first_due = @stacks[first.stack][first.level].due
   @set_due(first, @stacks[second.stack][second.level].due)
   @set_due(second, first_due)
@@ -167,7 +168,7 @@ fn Dig.reconsider(edit self) {
   for at, stack in @stacks {
     shallower = stack.last_items(best_depth)
     if shallower.find_last_where(layer => layer.plate.kind == kind) is some(found) {
-      best = Place { stack: at, level: stack.size - shallower.size + found }
+      best = StackPlace { stack: at, level: stack.size - shallower.size + found }
       best_depth = @depth(best)
     }
   }
@@ -179,11 +180,8 @@ fn Dig.reconsider(edit self) {
 }
 
 // Returns the top plate of a stack or of the waiting truck, and when it's due.
-fn Dig.top(self, at: Size) -> (Plate, Due) {
-  if at == @truck_bay() {
-    return (@deliveries[@unloaded].plate, @deliveries[@unloaded].due)
-  }
-
+fn Dig.top(self, pile: Origin) -> (Plate, Due) {
+  :stack(at) = pile else return (@deliveries[@unloaded].plate, @deliveries[@unloaded].due)
   layer = @stacks[at][@stacks[at].size - 1]
   (layer.plate, layer.due)
 }
@@ -196,25 +194,27 @@ fn placing_rank(due: Due, surface: Surface) -> (Bool, Int, Int) {
   (buries, if buries { -surface.soonest } else { surface.soonest }, surface.max_length)
 }
 
-// Returns the best place for the top plate of `from`, apart from the stack `avoided`.
-fn Dig.best_place(self, from: Size, avoided: Size) -> Size? {
+// Returns the best place for the top plate of `from`, apart from `avoided`.
+fn Dig.best_place(self, from: Origin, avoided: Origin) -> Size? {
   (plate, due) = @top(from)
   var best: Size? = none, best_rank = (true, Int.max_value(), 0)
   for at, surface in @surfaces {
-    if at == from or at == avoided or not surface.takes(plate) { continue }
+    if not surface.takes(plate) { continue }
     rank = placing_rank(due, surface)
-    if rank < best_rank { (best, best_rank) = (at, rank) }
+    if rank < best_rank and from != :stack(at) and avoided != :stack(at) {
+      (best, best_rank) = (at, rank)
+    }
   }
 
   best
 }
 
 // Returns the stack that has to lose the fewest plates before it can take the top one of `source`.
-fn Dig.easiest_to_clear(self, source: Size) -> Size? {
+fn Dig.easiest_to_clear(self, source: Origin) -> Size? {
   (plate, _) = @top(source)
   var best: Size? = none, fewest = Int.max_value()
   for at, stack in @stacks {
-    if at == source { continue }
+    if source == :stack(at) { continue }
     level = stack.find_last_where(layer => layer.beneath.takes(plate)) else continue
     if stack.size - level < fewest { (best, fewest) = (at, stack.size - level) }
   }
@@ -226,11 +226,10 @@ fn Dig.easiest_to_clear(self, source: Size) -> Size? {
 // makes a cut, unloads a plate, uncovers the next one, or leaves fewer plates to clear before it
 // can do that.
 fn Dig.obvious_move(self) -> Move? {
-  source = if @is_truck_waiting() { @truck_bay() } else { @source() }
-  may_cut = if source == @truck_bay() {
-    @deliveries[@unloaded].may_go_straight
-  } else {
-    @top(source).1 == @cuts_made
+  source = @waiting_truck() else :stack(@source())
+  may_cut = match source {
+    :stack(_) => @top(source).1 == @cuts_made
+    :truck(_) => @deliveries[@unloaded].may_go_straight
   }
 
   if may_cut { return Move { from: source, to: :cutter } }
@@ -239,7 +238,7 @@ fn Dig.obvious_move(self) -> Move? {
     return Move { from: source, to: :stack(to) }
   }
 
-  cleared = try @easiest_to_clear(source)
+  cleared = Origin.stack(try @easiest_to_clear(source))
   Move { from: cleared, to: :stack(try @best_place(cleared, avoided: source)) }
 }
 
@@ -249,33 +248,33 @@ pub fn Dig.finish(edit self) {
 }
 
 // One step that the search can try. Each makes one lift.
-pub type Choice = move(Move) | stand_in(Place)
+pub type Choice = move(Move) | stand_in(StackPlace)
 
 // Returns the stacks that can take the top plate of `from`, best first.
-fn Dig.places(self, from: Size) -> List<Size> {
+fn Dig.places(self, from: Origin) -> List<Size> {
   (plate, due) = @top(from)
   var places = List<Size>()
   for at, surface in @surfaces {
-    if at != from and surface.takes(plate) { places.push(at) }
+    if from != :stack(at) and surface.takes(plate) { places.push(at) }
   }
 
   places.sorted_by(at => placing_rank(due, @surfaces[at]))
 }
 
 // Returns each stack's highest plate that could replace the reserved one, shallowest first.
-fn Dig.stand_ins(self) -> List<Place> {
+fn Dig.stand_ins(self) -> List<StackPlace> {
   kind = @job.cuts[@cuts_made].kind
-  var places = List<Place>()
+  var places = List<StackPlace>()
   for at, stack in @stacks {
     level = stack.find_last_where(layer => layer.plate.kind == kind) else continue
-    if stack[level].due != @cuts_made { places.push(Place { stack: at, level }) }
+    if stack[level].due != @cuts_made { places.push(StackPlace { stack: at, level }) }
   }
 
   places.sorted_by(place => @depth(place))
 }
 
 // Adds the moves to the `count` best places for the top plate of `from`.
-fn Dig.add_moves(self, from: Size, count: Size, edit choices: List<Choice>) {
+fn Dig.add_moves(self, from: Origin, count: Size, edit choices: List<Choice>) {
   for to in @places(from).first_items(count) {
     choices.push_unique(:move(Move { from, to: :stack(to) }))
   }
@@ -286,8 +285,8 @@ fn Dig.add_moves(self, from: Size, count: Size, edit choices: List<Choice>) {
 pub fn Dig.choices(self, breadth: Size) -> List<Choice> {
   var choices = List<Choice>()
   if @obvious_move() is some(move) { choices.push(:move(move)) }
-  if @is_truck_waiting() {
-    @add_moves(@truck_bay(), breadth, edit choices)
+  if @waiting_truck() is some(truck) {
+    @add_moves(truck, breadth, edit choices)
   } else {
     for place in @stand_ins().first_items(breadth) { choices.push(:stand_in(place)) }
   }
@@ -297,7 +296,9 @@ pub fn Dig.choices(self, breadth: Size) -> List<Choice> {
     .filled_by(@stacks.size, at => at)
     .filter(at => not @stacks[at].is_empty())
     .sorted_by(at => @surfaces[at].soonest)
-  for rank, from in origins.first_items(breadth) { @add_moves(from, breadth - rank, edit choices) }
+  for rank, from in origins.first_items(breadth) {
+    @add_moves(:stack(from), breadth - rank, edit choices)
+  }
 
   choices
 }

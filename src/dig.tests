@@ -71,7 +71,8 @@ test "if it finishes a job with trucks, its plan is legal" (seed: u32) {
 }
 
 test "it switches to an identical plate if the reserved one is buried" {
-  var dig = Dig.new(lettered_job("A|BD|B", "AB"), [[0], [1, never_due], [never_due]])
+  dues = Dues { on_stacks: [[0], [1, never_due], [never_due]] }
+  var dig = Dig.new(lettered_job("A|BD|B", "AB"), dues)
   dig.finish()
   expect in_letters(dig.lifts) == "A:0>cut B:2>cut"
 }

@@ -6,7 +6,7 @@
 // top of something. One that may go straight to the cutter is always reserved for that cut.
 import random
 import ./work
-import ./yard { Job, Unloading }
+import ./yard { Job, Place, StackPlace, Unloading }
 
 // The position in the cutting list that a plate is reserved for, or `never_due`.
 pub type Due = Int
@@ -19,19 +19,25 @@ const trades_per_pair = 3000
 // and starts lower if there are too few trades to recover from upsetting the first guess.
 const first_tolerance = 0.3
 
-// Where a plate starts out, the trucks count as further stacks, after the yard's.
-pub data Place { stack: Size, level: Size }
+// When each plate is due, by where it starts out.
+pub data Dues { on_stacks: List<List<Due>>, on_trucks: List<List<Due>> = [] }
+
+pub fn Dues.at(self, place: Place) -> edit Due {
+  match place.pile {
+    :stack(stack) => @on_stacks[stack][place.level]
+    :truck(truck) => @on_trucks[truck][place.level]
+  }
+}
 
 type Reservations {
-  dues: List<List<Due>>,      // for each plate of each stack and truck
+  dues: Dues,
   places: List<Place>,        // for each cut
   copies: List<List<Place>>,  // for each kind, those that may be traded, shallowest first
 }
 
 // Returns the first cut that the plate is in time for.
 fn first_cut_for(job: Job, place: Place) -> Int {
-  truck = place.stack - job.stacks.size
-  if truck < 0 { 0 } else { job.trucks[truck].cuts_before }
+  if place.pile is :truck(truck) { job.trucks[truck].cuts_before } else { 0 }
 }
 
 fn obstructions(dues: [Due]) -> Int {
@@ -45,13 +51,13 @@ fn obstructions(dues: [Due]) -> Int {
 }
 
 // Returns the least buried plate of this kind, if each stack has been dug down to its `heights`.
-fn least_buried(job: Job, heights: [Int], kind: Size) -> Place? {
-  var best: Place? = none, best_depth = Int.max_value()
+fn least_buried(job: Job, heights: [Int], kind: Size) -> StackPlace? {
+  var best: StackPlace? = none, best_depth = Int.max_value()
   for stack, height in heights {
     for depth in 0..min(height, best_depth) {
       level = height - 1 - depth
       if job.stacks[stack][level].kind != kind { continue }
-      (best, best_depth) = (Place { stack, level }, depth)
+      (best, best_depth) = (StackPlace { stack, level }, depth)
       break
     }
   }
@@ -68,7 +74,7 @@ fn first_guess(job: Job, kind_count: Size, straight: [Size?]) -> List<Place>? {
   for cut, wanted in job.cuts {
     while job.trucks.get(next_truck) is some(truck) and truck.cuts_before <= cut {
       for level, plate in reverse truck.load {
-        set_aside[plate.kind].push(Place { stack: job.stacks.size + next_truck, level })
+        set_aside[plate.kind].push(Place { pile: :truck(next_truck), level })
       }
 
       next_truck += 1
@@ -88,76 +94,84 @@ fn first_guess(job: Job, kind_count: Size, straight: [Size?]) -> List<Place>? {
 
     found = try buried
     for level in found.level + 1..heights[found.stack] {
-      set_aside[job.stacks[found.stack][level].kind].push(Place { stack: found.stack, level })
+      set_aside[job.stacks[found.stack][level].kind].push(Place {
+        pile: :stack(found.stack),
+        level,
+      })
     }
 
     heights[found.stack] = found.level
-    places.push(found)
+    places.push(Place { pile: :stack(found.stack), level: found.level })
   }
 
   places
 }
 
-fn Reservations.new(job: Job, straight: [Size?]) -> Reservations? {
+fn tradable_copies(job: Job, straight: [Size?]) -> List<List<Place>> {
   var copies = List.filled(job.kind_count(), List<Place>())
-  piles = job.stacks + job.trucks.map(truck => truck.load)
-  var has_straight_plate = List.filled(piles.size, false)
-  for truck in straight {
-    if truck is some(at) { has_straight_plate[job.stacks.size + at] = true }
+  for at, stack in job.stacks {
+    for level, plate in stack { copies[plate.kind].push(Place { pile: :stack(at), level }) }
   }
 
-  for stack, plates in piles {
-    for level, plate in plates {
-      if level > 0 or not has_straight_plate[stack] {
-        copies[plate.kind].push(Place { stack, level })
+  for at, truck in job.trucks {
+    for level, plate in truck.load {
+      if level == 0 and straight.get(truck.cuts_before) is some(some(chosen)) and chosen == at {
+        continue
       }
+
+      copies[plate.kind].push(Place { pile: :truck(at), level })
     }
   }
 
   for edit of_kind in copies {
-    of_kind.sort_by(place => if job.stacks.get(place.stack) is some(stack) {
-      stack.size - place.level
+    of_kind.sort_by(place => if place.pile is :stack(at) {
+      job.stacks[at].size - place.level
     } else {
       0
     })
   }
 
+  copies
+}
+
+fn Reservations.new(job: Job, straight: [Size?]) -> Reservations? {
+  copies = tradable_copies(job, straight)
   places = try first_guess(job, copies.size, straight)
-  var dues = piles.map(pile => List.filled(pile.size, never_due))
-  for cut, place in places { dues[place.stack][place.level] = cut }
+  var dues = Dues {
+    on_stacks: job.stacks.map(stack => List.filled(stack.size, never_due)),
+    on_trucks: job.trucks.map(truck => List.filled(truck.load.size, never_due)),
+  }
+
+  for cut, place in places { dues.at(place) = cut }
   Reservations { dues, places, copies }
 }
 
 // Swaps what two plates are reserved for.
 fn Reservations.trade(edit self, first: Place, second: Place) {
-  first_due = @dues[first.stack][first.level]
-  second_due = @dues[second.stack][second.level]
-  @dues[first.stack][first.level] = second_due
-  @dues[second.stack][second.level] = first_due
+  first_due = @dues.at(first)
+  second_due = replace(edit @dues.at(second), first_due)
+  @dues.at(first) = second_due
   if first_due != never_due { @places[first_due] = second }
   if second_due != never_due { @places[second_due] = first }
 }
 
 // Returns whether each plate is in time for the other's cut.
 fn Reservations.may_trade(self, job: Job, first: Place, second: Place) -> Bool {
-  first_cut_for(job, first) <= @dues[second.stack][second.level]
-    and first_cut_for(job, second) <= @dues[first.stack][first.level]
+  first_cut_for(job, first) <= @dues.at(second) and first_cut_for(job, second) <= @dues.at(first)
 }
 
 // Counts the obstructions that depend on what this plate is reserved for.
-fn Reservations.obstructions_near(self, job: Job, place: Place) -> Int {
-  dues = @dues[place.stack][..]
-  if place.stack < job.stacks.size {
-    obstructions(dues)
-  } else {
-    Int(dues[place.level] == never_due)
+fn Reservations.obstructions_near(self, place: Place) -> Int {
+  match place.pile {
+    :stack(at) => obstructions(@dues.on_stacks[at])
+    :truck(_) => Int(@dues.at(place) == never_due)
   }
 }
 
-fn Reservations.obstructions_around(self, job: Job, first: Place, second: Place) -> Int {
-  count = @obstructions_near(job, first)
-  if second.stack == first.stack and first.stack < job.stacks.size { return count }
-  count + @obstructions_near(job, second)
+fn Reservations.obstructions_around(self, first: Place, second: Place) -> Int {
+  count = @obstructions_near(first)
+  if first.pile is :stack(_) and second.pile == first.pile { return count }
+  count + @obstructions_near(second)
 }
 
 fn Reservations.anneal(edit self, job: Job, straight: [Size?], steps: Int, edit rng: random.Rng) {
@@ -176,21 +190,21 @@ fn Reservations.anneal(edit self, job: Job, straight: [Size?], steps: Int, edit 
     second = copies[rng.below(1 + rng.below(copies.size))]  // This favors the shallow ones.
     if not @may_trade(job, first, second) { continue }
 
-    before = @obstructions_around(job, first, second)
+    before = @obstructions_around(first, second)
     @trade(first, second)
-    added = @obstructions_around(job, first, second) - before
+    added = @obstructions_around(first, second) - before
     tolerance = first_tolerance * F64(trades - done) / F64(ideal_trades)
     if added > 0 and not rng.chance(tolerance.powi(added)) { @trade(first, second) }
   }
 }
 
-// Returns when each plate of each stack and truck is due, or none if there are too few plates.
+// Returns none if there are too few plates.
 pub fn choose(
   job: Job,
   steps: Int,
   edit rng: random.Rng,
   unloading: Unloading = :may_go_straight,
-) -> List<List<Due>>? {
+) -> Dues? {
   straight = unloading.straight_trucks(job)
   var reservations = try Reservations.new(job, straight)
   reservations.anneal(job, straight, steps, edit rng)

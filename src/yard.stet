@@ -26,6 +26,10 @@ pub type Origin = stack(Size) | truck(Size)
 pub type Destination = stack(Size) | cutter
 pub data Lift { plate: Plate, from: Origin, to: Destination }
 
+// Where a plate lies. Level 0 is on the ground, or on a truck's bed.
+pub data Place { pile: Origin, level: Size }
+pub data StackPlace { stack: Size, level: Size }
+
 // Returns whether the crane may set `plate` down on `stack`.
 pub fn Limits.allow(self, plate: Plate, stack: [Plate]) -> Bool {
   stack.sum(below => below.thickness) + plate.thickness <= @height
