@@ -2,6 +2,7 @@
 //
 // Nothing is ever set aside, so if this finishes a job, no plan is shorter. The search can miss it,
 // since it places a plate by when that's due and not by its kind.
+import ./schedule { Schedule }
 import ./yard { Job, Lift, Limits, Plate }
 
 fn place_for(plate: Plate, stacks: [List<Plate>], limits: Limits) -> Size? {
@@ -11,23 +12,18 @@ fn place_for(plate: Plate, stacks: [List<Plate>], limits: Limits) -> Size? {
 
 // Returns none if a delivered plate has no place, or a cut's plate isn't on top.
 pub fn lifts_for(job: Job) -> List<Lift>? {
-  straight = job.straight_trucks()
-  var stacks = copy job.stacks, lifts = List<Lift>(), next_truck = 0
+  schedule = Schedule.with_straight_lifts(job)
+  var stacks = copy job.stacks, lifts = List<Lift>()
   for cut in 0..=job.cuts.size {
-    while job.trucks.get(next_truck) is some(truck) and truck.cuts_before == cut {
-      keeps_one = cut < job.cuts.size and straight[cut] == next_truck
-      for plate in reverse truck.load[Int(keeps_one)..] {
-        to = try place_for(plate, stacks, job.limits)
-        stacks[to].push(plate)
-        lifts.push(Lift { plate, from: :truck(next_truck), to: :stack(to) })
-      }
-
-      next_truck += 1
+    for delivery in schedule.stacked_before(cut) {
+      to = try place_for(delivery.plate, stacks, job.limits)
+      stacks[to].push(delivery.plate)
+      lifts.push(Lift { plate: delivery.plate, from: delivery.place.pile, to: :stack(to) })
     }
 
     plate = job.cuts.get(cut) else break
-    if straight[cut] is some(truck) {
-      lifts.push(Lift { plate, from: :truck(truck), to: :cutter })
+    if schedule.straight_to(cut) is some(delivery) {
+      lifts.push(Lift { plate, from: delivery.place.pile, to: :cutter })
     } else {
       from = try stacks.find_where(stack => stack.last() == plate)
       _ = stacks[from].pop()

@@ -14,6 +14,7 @@
 import ./plan {
   are_safe, goes_straight, is_legal, load_after, no_plan_beats, sent_to_cutter, stack_after,
 }
+import ./schedule { Schedule }
 import ./truck_offers
 import ./work
 import ./yard { Job, Lift, Plate, could_go_straight, straight_cuts }
@@ -259,13 +260,17 @@ pub fn lifts_needed(job: Job, steps: Int) -> Int {
   horizon = Horizon.new(job, steps / min_rounds)
   rounds = (steps / horizon.steps_per_round).clamp(min_rounds, max_rounds)
   deepest_dig = job.tallest() * lift_cost
-  is_straight = job.straight_trucks().map(truck => truck is not none)
-  var prices =
-    List.filled_by(horizon.cuts, cut => if is_straight[cut] { straight_price } else { 0 })
+  schedule = Schedule.with_straight_lifts(job)
+  var prices = List.filled_by(horizon.cuts, cut => if schedule.straight_to(cut) is not none {
+    straight_price
+  } else {
+    0
+  })
+
   var extra_lifts = job.delivery_count() - job.straight_count()
   var has_had_offer = List.filled(horizon.cuts, false)
   for round in 0..rounds {
-    trucks = truck_offers.share_out(job, horizon.kind_count, prices)
+    trucks = truck_offers.share_out(schedule, horizon.kind_count, prices)
     (needed, from_stacks) = price_round(job, horizon, trucks.prices)
     extra_lifts = max(extra_lifts, needed)
     offers = List.filled_by(horizon.cuts, cut => from_stacks[cut] + Int(trucks.is_served[cut]))
@@ -274,7 +279,7 @@ pub fn lifts_needed(job: Job, steps: Int) -> Int {
     lifts = first_change * (last_change / first_change).pow(F64(round) / F64(rounds))
     change = (lifts * F64(lift_cost)).to_int() else panic("a change is a small number")
     for cut, count in offers {
-      if is_straight[cut] { continue }
+      if schedule.straight_to(cut) is not none { continue }
       if from_stacks[cut] > 0 {
         (has_had_offer[cut], prices[cut]) = (true, trucks.prices[cut])
       }

@@ -3,7 +3,7 @@
 // Left to itself, every delivered plate would serve the dearest cut of its kind, and a load of
 // identical plates would throw the prices about. Nothing here needs a proof, since the limit holds
 // whatever the prices are.
-import ./yard { Job }
+import ./schedule { Schedule }
 
 // Both lists have an entry for each priced cut.
 pub data TruckOffers {
@@ -13,27 +13,22 @@ pub data TruckOffers {
 
 // Gives the delivered plates to the dearest cuts that they come in time for, one to each. A plate
 // that could go straight to the cutter goes to that cut, whatever its price.
-pub fn share_out(job: Job, kind_count: Size, prices: [Int]) -> TruckOffers {
+pub fn share_out(schedule: Schedule, kind_count: Size, prices: [Int]) -> TruckOffers {
+  job = schedule.job
   var is_served = List.filled(prices.size, false)
   if job.trucks.is_empty() { return TruckOffers { is_served, prices } }
 
   var come = List.filled(kind_count, 0), served = List.filled(kind_count, Heap<Size>())
-  var refused_prices = List.filled(prices.size, 0), next_truck = 0
-  straight = job.straight_trucks()
+  var refused_prices = List.filled(prices.size, 0)
   for cut, price in prices {
-    while job.trucks.get(next_truck) is some(truck) and truck.cuts_before <= cut {
-      for plate in truck.load { come[plate.kind] += 1 }
-      next_truck += 1
-    }
-
-    kind = job.cuts[cut].kind
-    if straight[cut] is not none {
+    for delivery in schedule.stacked_before(cut) { come[delivery.plate.kind] += 1 }
+    if schedule.straight_to(cut) is not none {
       is_served[cut] = true
-      come[kind] -= 1
       continue
     }
 
     if price < 0 { continue }
+    kind = job.cuts[cut].kind
     is_served[cut] = true
     served[kind].push(cut, (a, b) => prices[a] < prices[b])
     if served[kind].size <= come[kind] { continue }

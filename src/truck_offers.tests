@@ -2,7 +2,7 @@ import ./testing/letters { lettered_job }
 
 fn shared(cuts: Str, prices: [Int]) -> TruckOffers {
   job = lettered_job("", cuts)
-  share_out(job, job.kind_count(), prices)
+  share_out(Schedule.with_straight_lifts(job), job.kind_count(), prices)
 }
 
 test "without a delivery in time, no cut is served and no price changes" {
