@@ -1,6 +1,7 @@
 // A job that's partly done, and a rule of thumb that finishes it quickly.
 import ./reservations { Due, Dues, never_due }
-import ./yard { Destination, Job, Lift, Limits, Origin, Plate, StackPlace, Unloading }
+import ./schedule { Delivery, Schedule }
+import ./yard { Destination, Lift, Limits, Origin, Plate, StackPlace }
 
 // Sums up a stack, so that trying a plate on it doesn't need a look at each plate beneath.
 data Surface { headroom: Int, max_length: Int, max_width: Int, soonest: Due }
@@ -30,38 +31,30 @@ fn Surface.after(self, plate: Plate, due: Due, limits: Limits) -> Surface {
 
 data Layer { plate: Plate, due: Due, beneath: Surface }
 
-// A plate that a truck brings.
-data Delivery { plate: Plate, due: Due, truck: Size, may_go_straight: Bool }
-
 // If `from` is a truck, it's the one that's waiting.
 pub data Move { from: Origin, to: Destination }
 
 pub type Dig {
-  job: Frozen<Job>,
-  deliveries: Frozen<List<Delivery>>,  // in the order that they're unloaded
+  pub readonly schedule: read Schedule,
+  delivery_dues: Frozen<List<Due>>,  // for each of the schedule's deliveries
   stacks: List<List<Layer>>,
   surfaces: List<Surface>,
   pub readonly lifts: List<Lift> = [],
-  pub readonly cuts_made: Int = 0,
+  pub readonly cuts_made: Size = 0,
   unloaded: Int = 0,
   left_to_stack: Int,  // the plates on trucks that can't go straight to the cutter
 }
 
-pub fn Dig.new(job: Job, dues: Dues, unloading: Unloading = :may_go_straight) -> Dig {
-  straight = unloading.straight_trucks(job)
-  var deliveries = List<Delivery>()
-  for at, truck in job.trucks {
-    for level, plate in reverse truck.load {
-      due = dues.on_trucks[at][level]
-      may_go_straight = level == 0 and due == truck.cuts_before and straight[due] == at
-      deliveries.push(Delivery { plate, due, truck: at, may_go_straight })
-    }
-  }
+pub fn Dig.new(schedule: Schedule, dues: Dues) -> Dig {
+  from schedule
 
+  job = schedule.job
   var dig = Dig {
-    job: Frozen.of(job),
-    left_to_stack: deliveries.count(delivery => not delivery.may_go_straight),
-    deliveries: Frozen.of(deliveries),
+    schedule,
+    delivery_dues: Frozen.of(schedule.deliveries.map(delivery => dues.at(delivery.place))),
+    left_to_stack: schedule.deliveries.count(
+      delivery => not schedule.may_go_straight(delivery.place)
+    ),
     stacks: job.stacks.map(_ => List<Layer>()),
     surfaces: job.stacks.map(_ => Surface.ground(job.limits)),
   }
@@ -75,22 +68,24 @@ pub fn Dig.new(job: Job, dues: Dues, unloading: Unloading = :may_go_straight) ->
 
 // Counts the cuts that are still to be made, and the delivered plates that still have to go on a
 // stack. Each takes a lift of its own.
-pub fn Dig.work_left(self) -> Int { @job.cuts.size - @cuts_made + @left_to_stack }
+pub fn Dig.work_left(self) -> Int { @schedule.job.cuts.size - @cuts_made + @left_to_stack }
 
-fn Dig.is_truck_waiting(self) -> Bool {
-  @deliveries.get(@unloaded) is some(next) and @job.trucks[next.truck].cuts_before <= @cuts_made
-}
+fn Dig.is_truck_waiting(self) -> Bool { @unloaded < @schedule.delivered_by(@cuts_made) }
+
+fn Dig.next_delivery(self) -> Delivery { @schedule.deliveries[@unloaded] }
 
 fn Dig.waiting_truck(self) -> Origin? {
-  if @is_truck_waiting() { :truck(@deliveries[@unloaded].truck) } else { none }
+  if @is_truck_waiting() { @next_delivery().place.pile } else { none }
 }
 
-fn Dig.is_cut_next(self) -> Bool { @cuts_made < @job.cuts.size and not @is_truck_waiting() }
+fn Dig.is_cut_next(self) -> Bool {
+  @cuts_made < @schedule.job.cuts.size and not @is_truck_waiting()
+}
 
 fn Dig.set_down(edit self, at: Size, plate: Plate, due: Due) {
   beneath = @surfaces[at]
   @stacks[at].push(Layer { plate, due, beneath })
-  @surfaces[at] = beneath.after(plate, due, @job.limits)
+  @surfaces[at] = beneath.after(plate, due, @schedule.job.limits)
 }
 
 fn Dig.pick_up(edit self, at: Size) -> Layer {
@@ -113,15 +108,15 @@ fn Dig.make(edit self, move: Move) {
 }
 
 fn Dig.unload(edit self, to: Destination) {
-  next = @deliveries[@unloaded]
-  @lifts.push(Lift { plate: next.plate, from: :truck(next.truck), to })
+  next = @next_delivery()
+  @lifts.push(Lift { plate: next.plate, from: next.place.pile, to })
   match to {
-    :stack(at) => @set_down(at, next.plate, next.due)
+    :stack(at) => @set_down(at, next.plate, @delivery_dues[@unloaded])
     :cutter => @cuts_made += 1
   }
 
   @unloaded += 1
-  if not next.may_go_straight { @left_to_stack -= 1 }
+  if not @schedule.may_go_straight(next.place) { @left_to_stack -= 1 }
   if @is_cut_next() { @reconsider() }
 }
 
@@ -163,7 +158,7 @@ fn Dig.obstructions(self, at: Size) -> Int {
 // the least buried one, unless that makes more work later.
 fn Dig.reconsider(edit self) {
   reserved = @reserved()
-  kind = @job.cuts[@cuts_made].kind
+  kind = @schedule.job.cuts[@cuts_made].kind
   var best = reserved, best_depth = @depth(reserved)
   for at, stack in @stacks {
     shallower = stack.last_items(best_depth)
@@ -181,7 +176,7 @@ fn Dig.reconsider(edit self) {
 
 // Returns the top plate of a stack or of the waiting truck, and when it's due.
 fn Dig.top(self, pile: Origin) -> (Plate, Due) {
-  :stack(at) = pile else return (@deliveries[@unloaded].plate, @deliveries[@unloaded].due)
+  :stack(at) = pile else return (@next_delivery().plate, @delivery_dues[@unloaded])
   layer = @stacks[at][@stacks[at].size - 1]
   (layer.plate, layer.due)
 }
@@ -229,7 +224,7 @@ fn Dig.obvious_move(self) -> Move? {
   source = @waiting_truck() else :stack(@source())
   may_cut = match source {
     :stack(_) => @top(source).1 == @cuts_made
-    :truck(_) => @deliveries[@unloaded].may_go_straight
+    :truck(_) => @schedule.may_go_straight(@next_delivery().place)
   }
 
   if may_cut { return Move { from: source, to: :cutter } }
@@ -263,7 +258,7 @@ fn Dig.places(self, from: Origin) -> List<Size> {
 
 // Returns each stack's highest plate that could replace the reserved one, shallowest first.
 fn Dig.stand_ins(self) -> List<StackPlace> {
-  kind = @job.cuts[@cuts_made].kind
+  kind = @schedule.job.cuts[@cuts_made].kind
   var places = List<StackPlace>()
   for at, stack in @stacks {
     level = stack.find_last_where(layer => layer.plate.kind == kind) else continue

@@ -3,16 +3,22 @@ import ./plan { Plan }
 import ./reservations
 import ./testing/drawn_jobs { cramped_week, just_in_time, tiny_job, trucked }
 import ./testing/letters { in_letters, lettered_job }
+import ./yard { Job }
 
-fn started(job: Job) -> Dig {
+fn started(schedule: Schedule) -> Dig {
   var rng = random.new(1)
-  Dig.new(job, reservations.choose(job, 10_000, edit rng) else panic("the job has enough plates"))
+  dues = reservations.choose(schedule, 10_000, edit rng) else panic("the job has enough plates")
+  Dig.new(schedule, dues)
 }
 
-fn finished(job: Job) -> Dig {
-  var dig = started(job)
+// How far the rule of thumb gets with a job.
+data Progress { lifts: List<Lift>, cuts_made: Size, work_left: Int }
+
+fn finished(job: Job) -> Progress {
+  schedule = Schedule.with_straight_lifts(job)
+  var dig = started(schedule)
   dig.finish()
-  dig
+  Progress { lifts: dig.lifts, cuts_made: dig.cuts_made, work_left: dig.work_left() }
 }
 
 fn lifts_for(stacks: Str, cuts: Str, height: Int = 9) -> Text {
@@ -40,7 +46,7 @@ test "another stack is cleared if no stack can take the obstruction" {
 }
 
 test "it stops if it's stuck" {
-  expect finished(lettered_job("AB|C", "A", height: 1)).work_left() == 1
+  expect finished(lettered_job("AB|C", "A", height: 1)).work_left == 1
 }
 
 test "whatever it does is legal, even if it stops early" (seed: u32) {
@@ -61,24 +67,28 @@ test "the last plate to be unloaded goes straight to the cutter, if it's needed 
 
 test "a stack is cleared if none can take a delivered plate" {
   expect lifts_for("cc|Cd", "(B)") == "d:1>0 B:t0>1"
-  expect finished(lettered_job("c", "(B)")).work_left() == 1
+  expect finished(lettered_job("c", "(B)")).work_left == 1
 }
 
 test "if it finishes a job with trucks, its plan is legal" (seed: u32) {
   job = each(trucked(tiny_job(seed), seed), just_in_time(tiny_job(seed), seed))
   dig = finished(job)
-  expect (Plan.checked(job, dig.lifts) is not none) == (dig.work_left() == 0)
+  expect (Plan.checked(job, dig.lifts) is not none) == (dig.work_left == 0)
 }
 
 test "it switches to an identical plate if the reserved one is buried" {
   dues = Dues { on_stacks: [[0], [1, never_due], [never_due]] }
-  var dig = Dig.new(lettered_job("A|BD|B", "AB"), dues)
+  job = lettered_job("A|BD|B", "AB")
+  schedule = Schedule.with_straight_lifts(job)
+  var dig = Dig.new(schedule, dues)
   dig.finish()
   expect in_letters(dig.lifts) == "A:0>cut B:2>cut"
 }
 
 test "a dig that's rewound is just what it was" (seed: u32) {
-  var dig = started(cramped_week(seed))
+  job = cramped_week(seed)
+  schedule = Schedule.with_straight_lifts(job)
+  var dig = started(schedule)
   for _ in 0..10 {
     if dig.work_left() == 0 { return }
     choice = dig.choices(2).last() else return

@@ -4,6 +4,7 @@ import ./like_with_like
 import ./lower_limit
 import ./old_module { OldModule, OldPlan }
 import ./plan { Plan, is_legal, no_plan_beats }
+import ./schedule { Schedule }
 import ./search
 import ./shortcuts
 import ./straight_lifts
@@ -58,7 +59,7 @@ fn from_old_module(job: Job, old_plan: OldPlan, first_count: Int?) -> List<Lift>
   if is_beaten or job.straight_count() == 0 { return lifts }
 
   // The old module stacks every delivered plate, even one that it then picks straight up to cut.
-  straight_lifts.straightened(job, shortcuts.shortened(job, lifts))
+  straight_lifts.straightened(job, shortcuts.shortened(Schedule.with_straight_lifts(job), lifts))
 }
 
 // Of equally short plans, this keeps the first.

@@ -5,8 +5,9 @@
 // plate has no stack yet. It counts as an obstruction if no cut takes it, since it then stays on
 // top of something. One that may go straight to the cutter is always reserved for that cut.
 import random
+import ./schedule { Schedule }
 import ./work
-import ./yard { Job, Place, StackPlace, Unloading }
+import ./yard { Job, Place, StackPlace }
 
 // The position in the cutting list that a plate is reserved for, or `never_due`.
 pub type Due = Int
@@ -68,20 +69,17 @@ fn least_buried(job: Job, heights: [Int], kind: Size) -> StackPlace? {
 // Takes the cuts in turn, and gives each a plate that could go straight from its truck, or else one
 // that's on top, or else one that has already been set aside or delivered, or else the least
 // buried. Returns none if there are too few.
-fn first_guess(job: Job, kind_count: Size, straight: [Size?]) -> List<Place>? {
+fn first_guess(schedule: Schedule, kind_count: Size) -> List<Place>? {
+  job = schedule.job
   var heights = job.stacks.map(stack => stack.size), places = List<Place>()
-  var set_aside = List.filled(kind_count, List<Place>()), next_truck = 0
+  var set_aside = List.filled(kind_count, List<Place>())
   for cut, wanted in job.cuts {
-    while job.trucks.get(next_truck) is some(truck) and truck.cuts_before <= cut {
-      for level, plate in reverse truck.load {
-        set_aside[plate.kind].push(Place { pile: :truck(next_truck), level })
-      }
-
-      next_truck += 1
+    for delivery in schedule.stacked_before(cut) {
+      set_aside[delivery.plate.kind].push(delivery.place)
     }
 
-    if straight[cut] is not none {
-      places.push(set_aside[wanted.kind].pop() else panic("its plate was the last to be unloaded"))
+    if schedule.straight_to(cut) is some(delivery) {
+      places.push(delivery.place)
       continue
     }
 
@@ -107,7 +105,8 @@ fn first_guess(job: Job, kind_count: Size, straight: [Size?]) -> List<Place>? {
   places
 }
 
-fn tradable_copies(job: Job, straight: [Size?]) -> List<List<Place>> {
+fn tradable_copies(schedule: Schedule) -> List<List<Place>> {
+  job = schedule.job
   var copies = List.filled(job.kind_count(), List<Place>())
   for at, stack in job.stacks {
     for level, plate in stack { copies[plate.kind].push(Place { pile: :stack(at), level }) }
@@ -115,11 +114,8 @@ fn tradable_copies(job: Job, straight: [Size?]) -> List<List<Place>> {
 
   for at, truck in job.trucks {
     for level, plate in truck.load {
-      if level == 0 and straight.get(truck.cuts_before) is some(some(chosen)) and chosen == at {
-        continue
-      }
-
-      copies[plate.kind].push(Place { pile: :truck(at), level })
+      place = Place { pile: :truck(at), level }
+      if not schedule.may_go_straight(place) { copies[plate.kind].push(place) }
     }
   }
 
@@ -134,9 +130,10 @@ fn tradable_copies(job: Job, straight: [Size?]) -> List<List<Place>> {
   copies
 }
 
-fn Reservations.new(job: Job, straight: [Size?]) -> Reservations? {
-  copies = tradable_copies(job, straight)
-  places = try first_guess(job, copies.size, straight)
+fn Reservations.new(schedule: Schedule) -> Reservations? {
+  job = schedule.job
+  copies = tradable_copies(schedule)
+  places = try first_guess(schedule, copies.size)
   var dues = Dues {
     on_stacks: job.stacks.map(stack => List.filled(stack.size, never_due)),
     on_trucks: job.trucks.map(truck => List.filled(truck.load.size, never_due)),
@@ -174,10 +171,11 @@ fn Reservations.obstructions_around(self, first: Place, second: Place) -> Int {
   count + @obstructions_near(second)
 }
 
-fn Reservations.anneal(edit self, job: Job, straight: [Size?], steps: Int, edit rng: random.Rng) {
+fn Reservations.anneal(edit self, schedule: Schedule, steps: Int, edit rng: random.Rng) {
+  job = schedule.job
   open_cuts = List
     .filled_by(job.cuts.size, cut => cut)
-    .filter(cut => straight[cut] is none and @copies[job.cuts[cut].kind].size > 1)
+    .filter(cut => schedule.straight_to(cut) is none and @copies[job.cuts[cut].kind].size > 1)
   if open_cuts.is_empty() { return }
 
   pairs = open_cuts.sum(cut => @copies[job.cuts[cut].kind].size)
@@ -199,14 +197,8 @@ fn Reservations.anneal(edit self, job: Job, straight: [Size?], steps: Int, edit 
 }
 
 // Returns none if there are too few plates.
-pub fn choose(
-  job: Job,
-  steps: Int,
-  edit rng: random.Rng,
-  unloading: Unloading = :may_go_straight,
-) -> Dues? {
-  straight = unloading.straight_trucks(job)
-  var reservations = try Reservations.new(job, straight)
-  reservations.anneal(job, straight, steps, edit rng)
+pub fn choose(schedule: Schedule, steps: Int, edit rng: random.Rng) -> Dues? {
+  var reservations = try Reservations.new(schedule)
+  reservations.anneal(schedule, steps, edit rng)
   reservations.dues
 }

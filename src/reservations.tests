@@ -4,7 +4,7 @@ import ./yard { Truck }
 
 fn chosen(job: Job) -> Dues? {
   var rng = random.new(1)
-  choose(job, 100_000, edit rng)
+  choose(Schedule.with_straight_lifts(job), 100_000, edit rng)
 }
 
 test "a deeper plate is chosen if the ones on it are cut first" {

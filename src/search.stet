@@ -10,9 +10,10 @@ import random
 import ./dig { Choice, Dig }
 import ./findings { Findings }
 import ./reservations
+import ./schedule { Schedule }
 import ./shortcuts
 import ./work
-import ./yard { Job, Lift, Unloading }
+import ./yard { Job, Lift }
 
 const max_width = 32_768  // A pass holds this many copies of the yard at once.
 
@@ -23,8 +24,6 @@ Outcome is Ordered
 data Candidate { outcome: Outcome, parent: Size, choice: Choice }
 
 type Search {
-  job: read Job,
-  unloading: Unloading,
   plate_count: Int,
   lower_limit: Int,
   steps_allowed: Int,
@@ -32,9 +31,9 @@ type Search {
   findings: Findings,
 }
 
-fn Search.new(job: Job, unloading: Unloading, lower_limit: Int, steps_allowed: Int) -> Search {
+fn Search.new(job: Job, lower_limit: Int, steps_allowed: Int) -> Search {
   plate_count = job.plate_count()
-  Search { job, unloading, plate_count, lower_limit, steps_allowed, findings: Findings.new() }
+  Search { plate_count, lower_limit, steps_allowed, findings: Findings.new() }
 }
 
 fn Search.is_at_limit(self) -> Bool { @findings.best is some(lifts) and lifts.size <= @lower_limit }
@@ -48,11 +47,12 @@ fn Search.could_improve(self, dig: Dig) -> Bool {
 
 // Finishes the dig by the rule of thumb, and keeps the plan if it's the best so far.
 fn Search.judge(edit self, edit dig: Dig) -> Outcome {
+  schedule = dig.schedule
   earlier_lifts = dig.lifts.size
   dig.finish()
-  @steps_spent += work.rule_of_thumb_cost(dig.lifts.size - earlier_lifts, @job.stacks.size)
+  @steps_spent += work.rule_of_thumb_cost(dig.lifts.size - earlier_lifts, schedule.job.stacks.size)
   if dig.work_left() == 0 and @could_improve(dig) {
-    @findings.add(@job, shortcuts.shortened(@job, dig.lifts, @unloading), @steps_spent)
+    @findings.add(schedule.job, shortcuts.shortened(schedule, dig.lifts), @steps_spent)
     @steps_spent += work.shortening_cost(dig.lifts.size)
   }
 
@@ -72,7 +72,7 @@ fn Search.candidates(
     var next = copy dig
     for choice in dig.choices(breadth) {
       if @is_over() { return [] }
-      @steps_spent += work.choice_cost(@plate_count, dig.lifts.size, @job.stacks.size)
+      @steps_spent += work.choice_cost(@plate_count, dig.lifts.size, dig.schedule.job.stacks.size)
       next.rewind(dig)
       if not next.follow(choice) { continue }
       if not seen.add(next.fingerprint()) or not @could_improve(next) { continue }
@@ -89,7 +89,7 @@ fn Search.candidates(
 // Returns whether the pass tried everything, so that a wider one can't do better.
 fn Search.pass(edit self, start: Dig, width: Size) -> Bool {
   breadth = 2 + width.isqrt()
-  var is_complete = breadth >= 2 * @job.stacks.size
+  var is_complete = breadth >= 2 * start.schedule.job.stacks.size
   var beam: List<Dig> = [start], seen = Set.of([start.fingerprint()])
   while not beam.is_empty() {
     candidates = @candidates(beam, breadth, edit seen).sorted_by(candidate => candidate.outcome)
@@ -110,14 +110,14 @@ type Ending = at_limit | tried_everything | too_few_plates | gave_up
 data Summary { ending: Ending, first_count: Int? }
 
 // Makes ever wider passes.
-fn Search.run(edit self) -> Summary {
-  reserving_steps = work.reserving_steps(@job.cuts.size, @plate_count)
+fn Search.run(edit self, schedule: Schedule) -> Summary {
+  reserving_steps = work.reserving_steps(schedule.job.cuts.size, @plate_count)
   var width = 1, rng = random.new(0), first_count: Int? = none
   loop {
     // Equally good reservations can lead to very different plans, so each pass draws its own.
-    dues = reservations.choose(@job, width * reserving_steps, edit rng, @unloading)
+    dues = reservations.choose(schedule, width * reserving_steps, edit rng)
       else return Summary { ending: :too_few_plates, first_count }
-    start = Dig.new(@job, dues, @unloading)
+    start = Dig.new(schedule, dues)
     @steps_spent += width * reserving_steps
     var finished = copy start
     _ = @judge(edit finished)
@@ -152,8 +152,8 @@ pub data Found {
 // Returns the shortest plan that it finds in about `steps`, or twice as many if a plate could go
 // straight to the cutter, and stops early at `lower_limit` lifts.
 pub fn shortest(job: Job, lower_limit: Int, steps: Int) -> Found {
-  var first = Search.new(job, :may_go_straight, lower_limit, steps)
-  Summary { ending, first_count } = first.run()
+  var first = Search.new(job, lower_limit, steps)
+  Summary { ending, first_count } = first.run(Schedule.with_straight_lifts(job))
   if ending is not :gave_up or job.straight_count() == 0 {
     return Found { best: first.findings.best, first_count }
   }
@@ -162,8 +162,8 @@ pub fn shortest(job: Job, lower_limit: Int, steps: Int) -> Found {
   // and it must never cost a plan or a lift (rule 10). This search starts afresh, because what the
   // first one found depends on the effort, and so mustn't steer it (rule 9).
   stacking_steps = steps_for_stacking(job, first.findings, steps)
-  var stacking = Search.new(job, :always_stacked, lower_limit, stacking_steps)
-  _ = stacking.run()
+  var stacking = Search.new(job, lower_limit, stacking_steps)
+  _ = stacking.run(Schedule.all_stacked(job))
   Found { best: shorter_of(first.findings.best, stacking.findings.best), first_count }
 }
 

@@ -125,8 +125,8 @@ test "more steps never give a longer plan, or lose one" (seed: u32) {
 
 // Returns how many lifts the search gets down to with every delivered plate stacked.
 fn stacked_count(job: Job, steps: Int) -> Int? {
-  var search = Search.new(job, :always_stacked, lower_limit: 0, steps)
-  _ = search.run()
+  var search = Search.new(job, lower_limit: 0, steps)
+  _ = search.run(Schedule.all_stacked(job))
   search.findings.count_to_beat()
 }
 

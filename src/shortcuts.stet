@@ -3,20 +3,23 @@
 // Where the rule of thumb is stuck, the search wanders until it finds a way on, and its plan has
 // every turn that it took. A plate needn't stop on a stack if it could spend that time on the stack
 // or truck that it came from, or on the stack that it goes to next. So a plate that can wait on its
-// truck until it's cut goes straight to the cutter, unless every plate is to be stacked.
-import ./yard { Job, Lift, Limits, Plate, Unloading }
+// truck until it's cut goes straight to the cutter, if the schedule lets it.
+import ./schedule { Schedule }
+import ./yard { Lift, Place, Plate }
 
 // A plan that's being shortened, from its first step to its last.
 type Sweep {
-  limits: Limits,
-  unloading: Unloading,
+  schedule: read Schedule,
   lifts: List<Lift?>,        // none where a lift has been taken out
   next_lifts: List<Size?>,   // for each step, the one that next lifts the same plate
   visits: List<List<Size>>,  // for each stack, in order, the steps that may touch it
   heights: List<Int>,        // for each stack, at the step that the sweep has reached
 }
 
-fn Sweep.new(job: Job, lifts: [Lift], unloading: Unloading) -> Sweep {
+fn Sweep.new(schedule: Schedule, lifts: [Lift]) -> Sweep {
+  from schedule
+
+  job = schedule.job
   var next_lifts = List<Size?>.filled(lifts.size, none)
   var visits = job.stacks.map(_ => List<Size>()), arrivals = job.stacks.map(_ => List<Size>())
   for step, lift in lifts {
@@ -32,14 +35,7 @@ fn Sweep.new(job: Job, lifts: [Lift], unloading: Unloading) -> Sweep {
   }
 
   heights = job.stacks.map(stack => stack.sum(plate => plate.thickness))
-  Sweep {
-    limits: job.limits,
-    unloading,
-    lifts: lifts.map(lift => some(lift)),
-    next_lifts,
-    visits,
-    heights,
-  }
+  Sweep { schedule, lifts: lifts.map(lift => some(lift)), next_lifts, visits, heights }
 }
 
 // Returns how many of the stack's visits are no later than `step`.
@@ -61,6 +57,7 @@ fn Sweep.could_hold(self, at: Size, plate: Plate, step: Size) -> Bool {
     next
   }
 
+  limits = @schedule.job.limits
   var height = @heights[at] + plate.thickness, plates_on_it = 0
   for visit in @visits[at][@visits_by(at, step)..] {
     if departure is some(end) and visit >= end { break }
@@ -73,7 +70,7 @@ fn Sweep.could_hold(self, at: Size, plate: Plate, step: Size) -> Bool {
     } else if lift.to == :stack(at) {
       plates_on_it += 1
       height += lift.plate.thickness
-      if height > @limits.height or not @limits.allow(lift.plate, [plate]) { return false }
+      if height > limits.height or not limits.allow(lift.plate, [plate]) { return false }
     }
   }
 
@@ -113,7 +110,10 @@ fn Sweep.advance(edit self, step: Size) {
 
     next = @next_lifts[step] else break
     onward = @lift_at(next)
-    if onward.to is :cutter and @unloading is :always_stacked { break }
+    if onward.to is :cutter and not @schedule.may_go_straight(Place { pile: lift.from, level: 0 }) {
+      break
+    }
+
     if lift.from is :truck(_) and @only_rearranges(step + 1, next) {
       @lifts[step] = none
       @lifts[next] = Lift { ..onward, from: lift.from }
@@ -132,13 +132,13 @@ fn Sweep.advance(edit self, step: Size) {
 }
 
 // Returns the legal plan `lifts` without its needless stops.
-pub fn shortened(job: Job, lifts: [Lift], unloading: Unloading = :may_go_straight) -> List<Lift> {
+pub fn shortened(schedule: Schedule, lifts: [Lift]) -> List<Lift> {
   claim result.size <= lifts.size
 
   // Taking out one stop can make an earlier one needless.
   var kept = copy lifts
   loop {
-    var sweep = Sweep.new(job, kept, unloading)
+    var sweep = Sweep.new(schedule, kept)
     for step in 0..kept.size { sweep.advance(step) }
     fewer = sweep.lifts.filter_map(lift => lift)
     if fewer.size >= kept.size { return kept }

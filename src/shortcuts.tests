@@ -6,7 +6,7 @@ import ./testing/wandering { Odds, wandering_plan }
 
 fn without_stops(stacks: Str, cuts: Str, moves: Str, height: Int = 9) -> Text {
   job = lettered_job(stacks, cuts, height)
-  in_letters(shortened(job, lettered_plan(job, moves)))
+  in_letters(shortened(Schedule.with_straight_lifts(job), lettered_plan(job, moves)))
 }
 
 test "a plate stays where it is if nothing needs it to move" {
@@ -34,6 +34,12 @@ test "a delivered plate goes straight to the cutter, but not ahead of another pl
   expect without_stops("|", "(AB)B", "t0 t1 0c") == "B:t0>0 A:t0>1 B:0>cut"
 }
 
+test "a delivered plate keeps one stop if every plate is to be stacked" {
+  job = lettered_job("|", "(B)B")
+  lifts = shortened(Schedule.all_stacked(job), lettered_plan(job, "t0 01 1c"))
+  expect in_letters(lifts) == "B:t0>1 B:1>cut"
+}
+
 test "a delivered plate waits on its truck while room is made, but not for a cut or another plate" {
   expect without_stops("c|A|", "(B)A", "t1 02 10 1c") == "c:0>2 B:t0>0 A:1>cut"
   expect without_stops("c|A", "(B)cA", "t1 0c 10 1c") == "B:t0>1 c:0>cut B:1>0 A:1>cut"
@@ -46,5 +52,6 @@ test "any legal plan is still legal without its stops" (seed: u32) {
   without_trucks = Odds { cuts: 1, moves: 19 }
   odds = each(without_trucks, Odds { unloadings: 3, straight_lifts: 1, cuts: 1, moves: 19 })
   (wandered, lifts) = wandering_plan(job, job.stacks.flatten(), tries: 400, odds, edit rng)
-  expect Plan.checked(wandered, shortened(wandered, lifts)) is not none
+  schedule = Schedule.with_straight_lifts(wandered)
+  expect Plan.checked(wandered, shortened(schedule, lifts)) is not none
 }

@@ -3,6 +3,7 @@
 //
 // That can leave one stack a plate short, and another with one too many. The later lifts may work
 // all the same, since any identical plate will do for them.
+import ./schedule { Schedule }
 import ./shortcuts
 import ./yard { Job, Lift, Limits, Plate }
 
@@ -199,6 +200,6 @@ pub fn straightened(job: Job, lifts: [Lift]) -> List<Lift> {
     if rewrite.kept.size >= kept.size { return kept }
 
     // Each kind of shortcut can make way for the other.
-    kept = shortcuts.shortened(job, rewrite.kept)
+    kept = shortcuts.shortened(Schedule.with_straight_lifts(job), rewrite.kept)
   }
 }

@@ -102,11 +102,3 @@ pub fn Job.straight_count(self) -> Int {
 
   @straight_trucks().count(truck => truck is not none)
 }
-
-// How a planner treats a delivered plate that could go straight to the cutter.
-pub type Unloading = may_go_straight | always_stacked
-
-// Returns, for each cut, the truck whose plate the planner may send straight to it.
-pub fn Unloading.straight_trucks(self, job: Job) -> List<Size?> {
-  if self is :may_go_straight { job.straight_trucks() } else { job.cuts.map(_ => none) }
-}
