@@ -23,8 +23,8 @@ fn chances(lifts: [Lift]) -> List<Chance> {
     .filter(step => lifts[step].from is :truck(_) or lifts[step].to is :cutter)
   tasks = steps.map(step => lifts[step])
   var found = List<Chance>()
-  for at, unloading in tasks {
-    Lift { plate, from: :truck(_), to: :stack(_) } = unloading else continue
+  for at, task in tasks {
+    Lift { plate, from: :truck(_), to: :stack(_) } = task else continue
     later_cuts =
       tasks[at + 1..].find_where(lift => not cuts_from_yard(lift, plate)) else tasks.size - at - 1
     if later_cuts == 0 { continue }
@@ -34,11 +34,11 @@ fn chances(lifts: [Lift]) -> List<Chance> {
     unlike = tasks[..at].find_last_where(lift => if is_after_cut {
       not cuts_from_yard(lift, plate)
     } else {
-      lift.from != unloading.from or lift.plate != plate
+      lift.from != task.from or lift.plate != plate
     })
 
     found.push(Chance {
-      straight: Lift { ..unloading, to: :cutter },
+      straight: Lift { ..task, to: :cutter },
       own_cut: steps[at + 1],
       start: steps[if unlike is some(before) { before + 1 } else { 0 }],
       end: steps[at + later_cuts] + 1,
@@ -159,30 +159,31 @@ fn Rewrite.works_without(self, left_out: [Size], end: Size) -> Bool {
 // Returns the steps of an unloading and a cut that the rest of the plan can do without.
 fn Rewrite.spare_pair(self, chance: Chance) -> (Size, Size)? {
   steps = List.filled_by(chance.end - chance.start, done => chance.start + done)
-  unloadings = steps.filter(step => @lifts[step].from is :truck(_))
-  cuts = steps.filter(step => @lifts[step].to is :cutter)
-  for unloading in reverse unloadings {
-    for cut in cuts {
-      if @stack_at(unloading) == @stack_at(cut) and @works_without([unloading, cut], chance.end) {
-        return (unloading, cut)
+  unloading_steps = steps.filter(step => @lifts[step].from is :truck(_))
+  cut_steps = steps.filter(step => @lifts[step].to is :cutter)
+  for unloading_step in reverse unloading_steps {
+    for cut_step in cut_steps {
+      if @stack_at(unloading_step) != @stack_at(cut_step) { continue }
+      if @works_without([unloading_step, cut_step], chance.end) {
+        return (unloading_step, cut_step)
       }
     }
   }
 
   // Two lifts on the same stack that could each be left out would have been found as a pair.
-  cut = try cuts.first_where(step => @works_without([step], chance.end))
-  (try unloadings.last_where(step => @works_without([step], chance.end)), cut)
+  cut_step = try cut_steps.first_where(step => @works_without([step], chance.end))
+  (try unloading_steps.last_where(step => @works_without([step], chance.end)), cut_step)
 }
 
 fn Rewrite.merge(edit self, chance: Chance) {
   if chance.start < @step { return }  // Some of its lifts have just changed, so it has to wait.
   @copy_until(chance.start)
-  (unloading, cut) = @spare_pair(chance) else return
+  (unloading_step, cut_step) = @spare_pair(chance) else return
 
   // If an earlier cut is left out, this one has to make up for it before the truck can come.
-  @copy_until(chance.own_cut + Int(cut < chance.own_cut), [unloading, cut])
+  @copy_until(chance.own_cut + Int(cut_step < chance.own_cut), [unloading_step, cut_step])
   @kept.push(chance.straight)
-  @copy_until(chance.end, [cut])
+  @copy_until(chance.end, [cut_step])
 }
 
 // Returns the legal plan `lifts` with no two lifts that one straight lift could replace. It leaves
