@@ -1,5 +1,6 @@
 // Reads the text that describes a job. README.md has the format.
 import unicode
+import ./schedule { Schedule }
 import ./yard { Job, Limits, Microns, Plate, Truck }
 
 part proofs/job_file
@@ -196,36 +197,43 @@ fn Draft.add(edit self, line: Str) {
   @lines = proof_only(lines)
 }
 
-fn Draft.check_stock(self) {
-  var in_yard = List.filled(@plates.size, 0), needed = List.filled(@plates.size, 0)
-  for _, stack in @stacks {
-    for plate in stack { in_yard[plate.kind] += 1 }
+// Fails if a cut's plate won't be there. If nothing is delivered, the order of the cuts can't
+// matter, so the message gives a plate's total. Otherwise it has to say which cut comes too soon.
+fn check_stock(named: NamedJob) {
+  if named.job.delivery_count() == 0 { check_totals(named) } else { check_each_cut(named) }
+}
+
+// Returns how many plates of each kind the yard starts with.
+fn starting_stock(named: NamedJob) -> List<Int> {
+  var stock = List.filled(named.plate_names.size, 0)
+  for stack in named.job.stacks {
+    for plate in stack { stock[plate.kind] += 1 }
   }
 
-  if @trucks.any((_, truck) => not truck.load.is_empty()) { return @check_deliveries(in_yard) }
+  stock
+}
 
-  for plate in @cuts { needed[plate.kind] += 1 }
-  for name, plate in @plates {
-    if needed[plate.kind] > in_yard[plate.kind] { fail Problem.shortage(name, in_yard[plate.kind]) }
+// Of the plates that are short, this names the one that's described first.
+fn check_totals(named: NamedJob) {
+  var needed = List.filled(named.plate_names.size, 0)
+  for plate in named.job.cuts { needed[plate.kind] += 1 }
+  for kind, in_yard in starting_stock(named) {
+    if needed[kind] > in_yard { fail Problem.shortage(named.plate_names[kind], in_yard) }
   }
 }
 
 // Follows the stock of each kind through the job, and fails at the first cut that finds none.
-fn Draft.check_deliveries(self, take in_yard: List<Int>) {
-  trucks = @trucks.values()
-  var come = 0
-  for cut, wanted in @cuts {
-    while trucks.get(come) is some(truck) and truck.cuts_before <= cut {
-      for plate in truck.load { in_yard[plate.kind] += 1 }
-      come += 1
-    }
-
-    in_yard[wanted.kind] -= 1
-    if in_yard[wanted.kind] >= 0 { continue }
-    next_truck = trucks[come..]
-      .find_where(truck => truck.load.has(wanted))
-      .map(later => @trucks.keys()[come + later])
-    fail Problem.not_there(@plates.keys()[wanted.kind], cut + 1, next_truck)
+fn check_each_cut(named: NamedJob) {
+  schedule = Schedule.all_stacked(named.job)
+  var stock = starting_stock(named)
+  for cut, wanted in named.job.cuts {
+    for delivery in schedule.stacked_before(cut) { stock[delivery.plate.kind] += 1 }
+    stock[wanted.kind] -= 1
+    if stock[wanted.kind] >= 0 { continue }
+    next_truck = named.job.trucks
+      .find_where(truck => truck.cuts_before > cut and truck.load.has(wanted))
+      .map(at => copy named.truck_names[at])
+    fail Problem.not_there(named.plate_names[wanted.kind], cut + 1, next_truck)
   }
 }
 
@@ -234,8 +242,7 @@ fn Draft.finish(self) -> NamedJob {
 
   height = @limits.get("height") else fail Problem.missing_limit("height")
   overhang = @limits.get("overhang") else fail Problem.missing_limit("overhang")
-  @check_stock()
-  NamedJob {
+  named = NamedJob {
     job: Job {
       limits: Limits { height, overhang },
       stacks: @stacks.values(),
@@ -246,6 +253,9 @@ fn Draft.finish(self) -> NamedJob {
     stack_names: @stacks.keys(),
     truck_names: @trucks.keys(),
   }
+
+  check_stock(named)
+  named
 }
 
 pub fn parse(text: Str) -> NamedJob {
