@@ -84,10 +84,15 @@ fn Sweep.only_rearranges(self, start: Size, end: Size) -> Bool {
   )
 }
 
-// Takes out the lift at `step`, so that the plate's next lift starts where this one did.
-fn Sweep.leave_in_place(edit self, step: Size, from: Size) {
+// Leaves the plate where it is, so that its next lift, if any, starts from there. Like the other
+// two shortcuts, this returns whether it could be taken in place of `lift`, which is at `step`.
+fn Sweep.stay_on_stack(edit self, step: Size, lift: Lift) -> Bool {
+  :stack(from) = lift.from else return false
+  if not @could_hold(from, lift.plate, step) { return false }
+
   @lifts[step] = none
-  next = @next_lifts[step] else return
+  @heights[from] += lift.plate.thickness
+  next = @next_lifts[step] else return true
   onward = @lift_at(next)
   if onward.to == :stack(from) {
     @lifts[next] = none
@@ -95,37 +100,44 @@ fn Sweep.leave_in_place(edit self, step: Size, from: Size) {
     @lifts[next] = Lift { ..onward, from: :stack(from) }
     @visits[from].insert(@visits_by(from, next), next)
   }
+
+  true
+}
+
+// Leaves a delivered plate on its truck until its next lift.
+fn Sweep.wait_on_truck(edit self, step: Size, lift: Lift) -> Bool {
+  if lift.from is not :truck(_) { return false }
+  next = @next_lifts[step] else return false
+  onward = @lift_at(next)
+  bed = Place { pile: lift.from, level: 0 }
+  if onward.to is :cutter and not @schedule.may_go_straight(bed) { return false }
+  if not @only_rearranges(step + 1, next) { return false }
+
+  @lifts[step] = none
+  @lifts[next] = Lift { ..onward, from: lift.from }
+  true
+}
+
+// Sends the plate at once to the stack that its next lift would have taken it to.
+fn Sweep.skip_stop(edit self, step: Size, edit lift: Lift) -> Bool {
+  next = @next_lifts[step] else return false
+  :stack(to) = @lift_at(next).to else return false
+  if not @could_hold(to, lift.plate, step) { return false }
+
+  lift.to = :stack(to)
+  @lifts[step] = lift
+  @lifts[next] = none
+  @next_lifts[step] = @next_lifts[next]
+  true
 }
 
 // Makes the lift at `step`, or a shortcut in its place.
 fn Sweep.advance(edit self, step: Size) {
-  var lift = @lifts[step] else return
+  var lift = copy @lifts[step] else return
   if lift.from is :stack(from) { @heights[from] -= lift.plate.thickness }
   while lift.to is :stack(_) {
-    if lift.from is :stack(from) and @could_hold(from, lift.plate, step) {
-      @leave_in_place(step, from)
-      @heights[from] += lift.plate.thickness
-      return
-    }
-
-    next = @next_lifts[step] else break
-    onward = @lift_at(next)
-    if onward.to is :cutter and not @schedule.may_go_straight(Place { pile: lift.from, level: 0 }) {
-      break
-    }
-
-    if lift.from is :truck(_) and @only_rearranges(step + 1, next) {
-      @lifts[step] = none
-      @lifts[next] = Lift { ..onward, from: lift.from }
-      return
-    }
-
-    :stack(to) = onward.to else break
-    if not @could_hold(to, lift.plate, step) { break }
-    lift.to = onward.to
-    @lifts[step] = lift
-    @lifts[next] = none
-    @next_lifts[step] = @next_lifts[next]
+    if @stay_on_stack(step, lift) or @wait_on_truck(step, lift) { return }
+    if not @skip_stop(step, edit lift) { break }
   }
 
   if lift.to is :stack(to) { @heights[to] += lift.plate.thickness }
