@@ -10,10 +10,11 @@
 //
 // A real plan is one such way for each stack, in which every price is earned exactly once. So
 // whatever the prices are, its extra lifts cost at least the prices plus the stacks' cheapest ways.
-// Adjusting the prices only makes that limit tighter.
+// Adjusting the prices, which pricing.stet does, only makes that limit tighter.
 import ./plan {
   are_safe, goes_straight, is_legal, load_after, no_plan_beats, sent_to_cutter, stack_after,
 }
+import ./pricing { Pricing, lift_cost }
 import ./schedule { Schedule }
 import ./truck_offers
 import ./work
@@ -21,18 +22,8 @@ import ./yard { Job, Lift, Plate, could_go_straight, straight_cuts }
 
 part proofs/lower_limit
 
-// What it costs to set a plate aside. Prices are in the same units, so they can be part of a lift.
-const lift_cost = 1 << 12
-
-// The price of a cut that a plate could go straight to. It's so low that no stack offers one.
-const straight_price = -2 * lift_cost
-
 const min_rounds = 50
 const max_rounds = 1000
-
-// The prices change by less in each round. These are in lifts.
-const first_change = 1.0
-const last_change = 0.005
 
 // What a stack does with its top plate. A number is a position among the stack's openings.
 type Action = stop | cut(Int) | set_aside(cut_later: Int?)
@@ -241,11 +232,10 @@ fn price_round(job: Job, horizon: Horizon, prices: [Int]) -> (Int, List<Int>) {
   (cost.ceil_div(lift_cost), offers)
 }
 
-// More steps can give a tighter limit.
-pub fn lifts_needed(job: Job, steps: Int) -> Int {
-  // That the limit counts digging too is only tested.
+// Counts a lift for each cut, and for each delivered plate that can't go straight to the cutter.
+fn lifts_without_digging(job: Job) -> Int {
   claim no_plan_beats(job, result)
-  claim result >= job.cuts.size + job.delivery_count() - straight_cuts(job, 0)
+  claim result == job.cuts.size + job.delivery_count() - straight_cuts(job, 0)
 
   prove every lifts: List<Lift> {
     if is_legal(job, lifts) {
@@ -257,43 +247,26 @@ pub fn lifts_needed(job: Job, steps: Int) -> Int {
     saving_without_prices(job, 0)
   }
 
+  job.cuts.size + job.delivery_count() - job.straight_count()
+}
+
+// More steps can give a tighter limit.
+pub fn lifts_needed(job: Job, steps: Int) -> Int {
+  // That the limit counts digging too is only tested.
+  claim no_plan_beats(job, result)
+  claim result >= job.cuts.size + job.delivery_count() - straight_cuts(job, 0)
+
   horizon = Horizon.new(job, steps / min_rounds)
   rounds = (steps / horizon.steps_per_round).clamp(min_rounds, max_rounds)
-  deepest_dig = job.tallest() * lift_cost
   schedule = Schedule.with_straight_lifts(job)
-  var prices = List.filled_by(horizon.cuts, cut => if schedule.straight_to(cut) is not none {
-    straight_price
-  } else {
-    0
-  })
-
-  var extra_lifts = job.delivery_count() - job.straight_count()
-  var has_had_offer = List.filled(horizon.cuts, false)
+  var limit = lifts_without_digging(job), tuning = Pricing.new(schedule, horizon.cuts)
   for round in 0..rounds {
-    trucks = truck_offers.share_out(schedule, horizon.kind_count, prices)
-    (needed, from_stacks) = price_round(job, horizon, trucks.prices)
-    extra_lifts = max(extra_lifts, needed)
-    offers = List.filled_by(horizon.cuts, cut => from_stacks[cut] + Int(trucks.is_served[cut]))
-    if offers.all(count => count == 1) { break }  // No prices can do better than these.
-
-    lifts = first_change * (last_change / first_change).pow(F64(round) / F64(rounds))
-    change = (lifts * F64(lift_cost)).to_int() else panic("a change is a small number")
-    for cut, count in offers {
-      if schedule.straight_to(cut) is not none { continue }
-      if from_stacks[cut] > 0 {
-        (has_had_offer[cut], prices[cut]) = (true, trucks.prices[cut])
-      }
-
-      // Until a stack's first offer, a price grows faster and faster, since its plates may lie very
-      // deep. A truck's offer doesn't stop that, or the cuts that compete for a load would only
-      // rise one at a time.
-      if not has_had_offer[cut] and prices[cut] < deepest_dig {
-        prices[cut] += prices[cut] / 2 + change * Int(trucks.is_served[cut])
-      }
-
-      prices[cut] += change * (1 - count)
-    }
+    trucks = truck_offers.share_out(schedule, horizon.kind_count, tuning.prices)
+    (extra_lifts, from_stacks) = price_round(job, horizon, trucks.prices)
+    limit = max(limit, job.cuts.size + extra_lifts)
+    if pricing.is_settled(from_stacks, trucks) { break }
+    tuning.adjust(schedule, from_stacks, trucks, pricing.change_in(round, rounds))
   }
 
-  job.cuts.size + extra_lifts
+  limit
 }
