@@ -39,3 +39,10 @@ expect_text err 'the output is incomplete'
 
 expect_exit 0 "$PROGRAM" --help
 expect_text out usage
+
+expect_exit 101 sh -c '"$PROGRAM" --help > /dev/full'
+
+# This copy has no .foreign folder beside it.
+cp "$PROGRAM" digout
+expect_exit 2 ./digout job
+expect_text err 'digout.foreign'
