@@ -8,7 +8,8 @@ plate rib:  5500 x 1800 x 9.5
 
 stack west:   deck rib rib   # from the ground up
 stack middle: keel hull
-stack east:   hull rib
 stack spare:
 
-cut: deck hull keel rib
+cut: deck hull
+truck mill: hull rib         # from the bed up
+cut: hull keel rib
