@@ -137,10 +137,15 @@ fn Dig.reserved(self) -> StackPlace {
 fn Dig.depth(self, place: StackPlace) -> Int { @stacks[place.stack].size - 1 - place.level }
 
 fn Dig.set_due(edit self, place: StackPlace, due: Due) {
-  var layers = @stacks[place.stack].split_off(place.level)
-  layers[0].due = due
-  @surfaces[place.stack] = layers[0].beneath
-  for layer in layers { @set_down(place.stack, layer.plate, layer.due) }
+  edit stack = @stacks[place.stack]
+  stack[place.level].due = due
+  var surface = stack[place.level].beneath
+  for edit layer in stack[place.level..] {
+    layer.beneath = surface
+    surface = surface.after(layer.plate, layer.due, @schedule.job.limits)
+  }
+
+  @surfaces[place.stack] = surface
 }
 
 // Swaps what two identical plates are reserved for.
@@ -161,6 +166,7 @@ fn Dig.reconsider(edit self) {
   kind = @schedule.job.cuts[@cuts_made].kind
   var best = reserved, best_depth = @depth(reserved)
   for at, stack in @stacks {
+    if best_depth == 0 { break }
     shallower = stack.last_items(best_depth)
     if shallower.find_last_where(layer => layer.plate.kind == kind) is some(found) {
       best = StackPlace { stack: at, level: stack.size - shallower.size + found }
@@ -189,24 +195,20 @@ fn placing_rank(due: Due, surface: Surface) -> (Bool, Int, Int) {
   (buries, if buries { -surface.soonest } else { surface.soonest }, surface.max_length)
 }
 
-// Returns the best place for the top plate of `from`, apart from `avoided`.
-fn Dig.best_place(self, from: Origin, avoided: Origin) -> Size? {
-  (plate, due) = @top(from)
+// Returns the best place for a plate, apart from those that are `avoided`.
+fn Dig.best_place(self, plate: Plate, due: Due, avoided: [Origin]) -> Size? {
   var best: Size? = none, best_rank = (true, Int.max_value(), 0)
   for at, surface in @surfaces {
     if not surface.takes(plate) { continue }
     rank = placing_rank(due, surface)
-    if rank < best_rank and from != :stack(at) and avoided != :stack(at) {
-      (best, best_rank) = (at, rank)
-    }
+    if rank < best_rank and not avoided.has(:stack(at)) { (best, best_rank) = (at, rank) }
   }
 
   best
 }
 
-// Returns the stack that has to lose the fewest plates before it can take the top one of `source`.
-fn Dig.easiest_to_clear(self, source: Origin) -> Size? {
-  (plate, _) = @top(source)
+// Returns the stack that has to lose the fewest plates before it can take this one from `source`.
+fn Dig.easiest_to_clear(self, plate: Plate, source: Origin) -> Size? {
   var best: Size? = none, fewest = Int.max_value()
   for at, stack in @stacks {
     if source == :stack(at) { continue }
@@ -222,19 +224,22 @@ fn Dig.easiest_to_clear(self, source: Origin) -> Size? {
 // can do that.
 fn Dig.obvious_move(self) -> Move? {
   source = @waiting_truck() else :stack(@source())
-  may_cut = match source {
-    :stack(_) => @top(source).1 == @cuts_made
-    :truck(_) => @schedule.may_go_straight(@next_delivery().place)
+  (plate, due) = @top(source)
+  if due == @cuts_made
+      and (source is :stack(_) or @schedule.may_go_straight(@next_delivery().place)) {
+    return Move { from: source, to: :cutter }
   }
 
-  if may_cut { return Move { from: source, to: :cutter } }
-
-  if @best_place(source, avoided: source) is some(to) {
+  if @best_place(plate, due, avoided: [source]) is some(to) {
     return Move { from: source, to: :stack(to) }
   }
 
-  cleared = Origin.stack(try @easiest_to_clear(source))
-  Move { from: cleared, to: :stack(try @best_place(cleared, avoided: source)) }
+  cleared = Origin.stack(try @easiest_to_clear(plate, source))
+  (in_the_way, its_due) = @top(cleared)
+  Move {
+    from: cleared,
+    to: :stack(try @best_place(in_the_way, its_due, avoided: [cleared, source])),
+  }
 }
 
 // Follows the rule of thumb until the job is done, or the rule is stuck.

@@ -186,7 +186,7 @@ fn Reservations.anneal(edit self, schedule: Schedule, steps: Int, edit rng: rand
     copies = @copies[job.cuts[cut].kind][..]
     first = @places[cut]
     second = copies[rng.below(1 + rng.below(copies.size))]  // This favors the shallow ones.
-    if not @may_trade(job, first, second) { continue }
+    if first == second or not @may_trade(job, first, second) { continue }
 
     before = @obstructions_around(first, second)
     @trade(first, second)
